@@ -1,0 +1,82 @@
+// A hole's log: its rock intervals, and the stretches that were sampled for assay.
+import ./depths { Stretch }
+
+pub type Kind = rock | sample
+
+// A rock type, a sample's tag or a person's name.
+pub type Label = Text
+  where not it.is_blank() and not it.chars.any(c => c.is_unsafe_to_print()),
+    "can't be blank or have control characters"
+
+pub data Entry { kind: Kind, stretch: Stretch, label: Label }
+
+pub Entry is Shown {
+  fn text(self) -> Text { "{@kind.name} {@stretch} {@label}" }
+}
+
+// A sample may lie across any number of rock intervals, so only entries of one kind can clash.
+pub fn Entry.clashes_with(self, other: Entry) -> Bool {
+  @kind == other.kind and @stretch.overlaps(other.stretch)
+}
+
+// A log has its rock intervals from the top down, and then its samples.
+fn Entry.precedes(self, other: Entry) -> Bool {
+  if @kind == other.kind { @stretch.bottom <= other.stretch.top } else { @kind is :rock }
+}
+
+pub type CoreLog { pub readonly entries: List<Entry> = [] }
+  claim every i in 0..@entries.size {
+    every j in i + 1..@entries.size { @entries[i].precedes(@entries[j]) }
+  }
+
+pub CoreLog is Equal
+
+// No depth is in two rock intervals, or in two samples.
+pub proof fn nothing_overlaps(log: CoreLog, i: Size, j: Size, depth: depths.Depth) {
+  require i < j < log.entries.size, log.entries[i].kind == log.entries[j].kind
+
+  claim not (log.entries[i].stretch.has(depth) and log.entries[j].stretch.has(depth))
+}
+
+pub data Overlap { entry: Entry, other: Entry }
+
+pub Overlap is Shown {
+  fn text(self) -> Text { "{@entry} overlaps {@other}" }
+}
+
+pub fn CoreLog.new() -> CoreLog { CoreLog {} }
+
+// Where the entry is, or would go.
+fn CoreLog.position(self, entry: Entry) -> Size {
+  claim result <= @entries.size
+  claim every i, other in @entries { other.precedes(entry) == (i < result) }
+
+  @entries.partition_point(other => other.precedes(entry))
+}
+
+pub fn CoreLog.has(self, entry: Entry) -> Bool {
+  claim result == @entries.has(entry)
+
+  at = @position(entry)
+  at < @entries.size and @entries[at] == entry
+}
+
+pub fn CoreLog.insert(edit self, entry: Entry) {
+  claim fails == any other in old @entries { other.clashes_with(entry) }
+  claim every each: Entry {
+    @entries.has(each) == ((old @entries).has(each) or (succeeds and each == entry))
+  }
+
+  at = @position(entry)
+  if @entries.get(at) is some(other) and other.clashes_with(entry) { fail Overlap { entry, other } }
+
+  @entries.insert(at, entry)
+}
+
+pub fn CoreLog.remove(edit self, entry: Entry) {
+  claim every each: Entry {
+    @entries.has(each) == ((old @entries).has(each) and each != entry)
+  }
+
+  if @has(entry) { _ = @entries.remove(@position(entry)) }
+}

@@ -1,0 +1,3 @@
+import ./logs
+
+fn main() { _ = logs.CoreLog.new() }
