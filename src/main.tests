@@ -1,0 +1,47 @@
+// These tests run the real main on a simulated machine.
+import server/scenarios { CommandResult, read_file, run_command, write_file }
+
+const first_log = """
+  kind,from,to,label
+  rock,0,10,sand
+  rock,10,20,shale
+  rock,20,30,basalt
+  rock,40,50,granite
+
+  """
+
+// Runs a test on a machine that has the hole h, with `first_log` in it.
+fn with_hole(scene: fn()) {
+  scenarios.run(main, autostart: false, files: [("h/log.csv", first_log)], () => {
+    expect run_command("init h") == CommandResult {}
+    scene()
+  })
+}
+
+test "init makes an empty log, and keeps one that's there" with scenarios {
+  with_hole(() => {
+    expect run_command("init new") == CommandResult {}
+    expect run_command("show new") == CommandResult { stdout: "nothing is logged\n" }
+    expect read_file("h/log.csv") == first_log
+    expect run_command("show h").stdout == """
+      rock   0.00  10.00  sand
+      rock  10.00  20.00  shale
+      rock  20.00  30.00  basalt
+      rock  40.00  50.00  granite
+
+      """
+  })
+}
+
+test "a missing or damaged log is reported" with scenarios {
+  with_hole(() => {
+    expect run_command("show x")
+      == CommandResult { exit_code: 2, stderr: "corelog: \"x/log.csv\": no such file or folder\n" }
+
+    write_file("h/log.csv", "kind,from,to,label\nrock,5,2,sand\n")
+    expect run_command(each("show h", "init h")) == CommandResult {
+      exit_code: 2,
+      stderr: "corelog: the log can't be read: line 2: 5.00 isn't above 2.00\n",
+    }
+  })
+}
