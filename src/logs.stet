@@ -1,5 +1,5 @@
 // A hole's log: its rock intervals, and the stretches that were sampled for assay.
-import ./depths { Stretch }
+import ./depths { Depth, Stretch }
 
 pub type Kind = rock | sample
 
@@ -32,7 +32,7 @@ pub type CoreLog { pub readonly entries: List<Entry> = [] }
 pub CoreLog is Equal
 
 // No depth is in two rock intervals, or in two samples.
-pub proof fn nothing_overlaps(log: CoreLog, i: Size, j: Size, depth: depths.Depth) {
+pub proof fn nothing_overlaps(log: CoreLog, i: Size, j: Size, depth: Depth) {
   require i < j < log.entries.size, log.entries[i].kind == log.entries[j].kind
 
   claim not (log.entries[i].stretch.has(depth) and log.entries[j].stretch.has(depth))
@@ -79,4 +79,41 @@ pub fn CoreLog.remove(edit self, entry: Entry) {
   }
 
   if @has(entry) { _ = @entries.remove(@position(entry)) }
+}
+
+pub fn CoreLog.entry_at(self, kind: Kind, depth: Depth) -> Entry? {
+  @entries.first_where(entry => entry.kind == kind and entry.stretch.has(depth))
+}
+
+// Entries are never altered in place. An edit removes some, and adds others.
+pub data Change { removed: List<Entry> = [], added: List<Entry> = [] }
+
+pub fn CoreLog.after(self, change: Change) -> CoreLog {
+  claim if succeeds {
+    every entry: Entry {
+      result.entries.has(entry)
+        == (change.added.has(entry) or (@entries.has(entry) and not change.removed.has(entry)))
+    }
+  }
+
+  var log = copy self
+  for at, removed in change.removed {
+    invariant every entry: Entry {
+      log.entries.has(entry) == (@entries.has(entry) and not change.removed[..at].has(entry))
+    }
+
+    log.remove(removed)
+  }
+
+  for at, added in change.added {
+    invariant every entry: Entry {
+      log.entries.has(entry)
+        == (change.added[..at].has(entry)
+          or (@entries.has(entry) and not change.removed.has(entry)))
+    }
+
+    log.insert(added)
+  }
+
+  log
 }

@@ -1,0 +1,108 @@
+// What a geologist can do to a log. Who may do it is decided in territory.stet.
+import ./depths { Depth, Stretch }
+import ./logs { Change, CoreLog, Entry, Kind, Label }
+
+pub type Edit =
+  | add(Entry)
+  | remove(kind: Kind, at: Depth)
+  | relabel(at: Depth, label: Label)
+  | split(at: Depth)
+  | join(at: Depth, label: Label?)
+  | move(at: Depth, to: Depth)
+  | resample(at: Depth, to: Stretch)
+
+// Why an edit makes no sense for a log.
+pub type Mistake =
+  | nothing_there(kind: Kind, at: Depth)
+  | already_split(at: Depth)
+  | nothing_to_join(at: Depth)
+  | different_rocks(upper: Label, lower: Label)
+  | no_boundary(at: Depth)
+  | moved_too_far(Entry)
+
+pub Mistake is Shown {
+  fn text(self) -> Text {
+    match self {
+      :nothing_there(kind, at) => "no {kind.name} is logged at {at}"
+      :already_split(at) => "there's already a boundary at {at}"
+      :nothing_to_join(at) => "two intervals don't meet at {at}"
+      :different_rocks(upper, lower) => "{upper} and {lower} differ, so name the rock they become"
+      :no_boundary(at) => "there's no boundary at {at}"
+      :moved_too_far(entry) => "that would leave nothing of {entry}"
+    }
+  }
+}
+
+// Works out what the edit would remove and add. `CoreLog.after` checks that the additions fit.
+pub fn Edit.change_to(self, log: CoreLog) -> Change {
+  match self {
+    :add(entry) => Change { added: [entry] }
+    :remove(kind, at) => Change { removed: [find(log, kind, at)] }
+    :relabel(at, label) => {
+      interval = find(log, :rock, at)
+      Change { removed: [interval], added: [Entry { ..interval, label }] }
+    }
+    :split(at) => split(log, at)
+    :join(at, label) => join(log, at, label)
+    :move(at, to) => move(log, at, to)
+    :resample(at, stretch) => {
+      sample = find(log, :sample, at)
+      Change { removed: [sample], added: [Entry { ..sample, stretch }] }
+    }
+  }
+}
+
+fn find(log: CoreLog, kind: Kind, at: Depth) -> Entry {
+  log.entry_at(kind, at) else fail Mistake.nothing_there(kind, at)
+}
+
+fn rock_ending_at(log: CoreLog, at: Depth) -> Entry? {
+  log.entries.first_where(entry => entry.kind is :rock and entry.stretch.bottom == at)
+}
+
+fn rock_starting_at(log: CoreLog, at: Depth) -> Entry? {
+  log.entries.first_where(entry => entry.kind is :rock and entry.stretch.top == at)
+}
+
+fn split(log: CoreLog, at: Depth) -> Change {
+  whole = find(log, :rock, at)
+  upper = Stretch.between(whole.stretch.top, at) else fail Mistake.already_split(at)
+  lower = Stretch { top: at, bottom: whole.stretch.bottom }
+  Change {
+    removed: [whole],
+    added: [Entry { ..whole, stretch: upper }, Entry { ..whole, stretch: lower }],
+  }
+}
+
+fn join(log: CoreLog, at: Depth, label: Label?) -> Change {
+  upper = rock_ending_at(log, at) else fail Mistake.nothing_to_join(at)
+  lower = rock_starting_at(log, at) else fail Mistake.nothing_to_join(at)
+  if label is none and upper.label != lower.label {
+    fail Mistake.different_rocks(upper.label, lower.label)
+  }
+
+  stretch = upper.stretch.widened(lower.stretch)
+  Change {
+    removed: [upper, lower],
+    added: [Entry { kind: :rock, stretch, label: label else upper.label }],
+  }
+}
+
+// A boundary may have a gap on one side, and then only one interval changes.
+fn move(log: CoreLog, at: Depth, to: Depth) -> Change {
+  var change = Change {}
+  if rock_ending_at(log, at) is some(upper) {
+    stretch = Stretch.between(upper.stretch.top, to) else fail Mistake.moved_too_far(upper)
+    change.removed.push(upper)
+    change.added.push(Entry { ..upper, stretch })
+  }
+
+  if rock_starting_at(log, at) is some(lower) {
+    stretch = Stretch.between(to, lower.stretch.bottom) else fail Mistake.moved_too_far(lower)
+    change.removed.push(lower)
+    change.added.push(Entry { ..lower, stretch })
+  }
+
+  if change.removed.is_empty() { fail Mistake.no_boundary(at) }
+  change
+}
