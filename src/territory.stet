@@ -1,0 +1,58 @@
+// Which depths a session has to hold before it may make a change.
+import ./depths { Depth, Stretch, deepest }
+import ./logs { Change, CoreLog, Entry }
+
+// Returns `held`, widened to take in all that the change needs.
+pub fn needed(log: CoreLog, change: Change, held: Stretch) -> Stretch {
+  claim result.covers(held)
+  claim every entry in change.removed { result.covers(entry.stretch) }
+  claim every entry in change.added { result.covers(entry.stretch) }
+  claim every entry in log.entries {
+    if is_affected(entry, change) { result.covers(entry.stretch) }
+  }
+
+  var wanted = held
+  for entry in change.removed { wanted = wanted.widened(with_far_sides(entry, change)) }
+  for entry in change.added { wanted = wanted.widened(entry.stretch) }
+  for entry in log.entries {
+    if is_affected(entry, change) { wanted = wanted.widened(entry.stretch) }
+  }
+
+  wanted
+}
+
+// A sample is affected by any change to the rock inside it, and an interval by the loss of a
+// boundary that it shares.
+fn is_affected(entry: Entry, change: Change) -> Bool {
+  match entry.kind {
+    :sample => change.removed.any(other => other.stretch.overlaps(entry.stretch))
+      or change.added.any(other => other.stretch.overlaps(entry.stretch))
+    :rock =>
+      loses_bottom_at(change, entry.stretch.top) or loses_top_at(change, entry.stretch.bottom)
+  }
+}
+
+// A boundary that goes needs the centimeter beyond it, even where the log has a gap. Whoever holds
+// that may have an interval there that isn't saved yet.
+fn with_far_sides(entry: Entry, change: Change) -> Stretch {
+  if entry.kind is :sample { return entry.stretch }
+  Stretch { top, bottom } = entry.stretch
+  Stretch {
+    top: if top > 0 and loses_top_at(change, top) { top - 0.01 } else { top },
+    bottom: if bottom < deepest and loses_bottom_at(change, bottom) {
+      bottom + 0.01
+    } else {
+      bottom
+    },
+  }
+}
+
+fn loses_top_at(change: Change, depth: Depth) -> Bool {
+  change.removed.any(entry => entry.kind is :rock and entry.stretch.top == depth)
+    and not change.added.any(entry => entry.kind is :rock and entry.stretch.top == depth)
+}
+
+fn loses_bottom_at(change: Change, depth: Depth) -> Bool {
+  change.removed.any(entry => entry.kind is :rock and entry.stretch.bottom == depth)
+    and not change.added.any(entry => entry.kind is :rock and entry.stretch.bottom == depth)
+}
