@@ -1,0 +1,117 @@
+// A session's unsaved work, and how it merges with what others have saved.
+import ./depths { Depth, Stretch }
+import ./edits { Edit }
+import ./logs { Change, CoreLog, Entry }
+import ./territory
+
+// `base` is the log as it was last read, and `log` is that with the unsaved edits.
+pub type Draft { pub readonly base: CoreLog, pub readonly log: CoreLog }
+
+pub fn Draft.of(saved: CoreLog) -> Draft { Draft { base: saved, log: saved } }
+
+pub fn Draft.has_edits(self) -> Bool { @log != @base }
+
+pub spec fn Draft.has_edited(self, entry: Entry) -> Bool {
+  @log.entries.has(entry) != @base.entries.has(entry)
+}
+
+pub spec fn Draft.stays_within(self, held: Stretch) -> Bool {
+  every entry: Entry {
+    if @has_edited(entry) { held.covers(entry.stretch) }
+  }
+}
+
+spec fn has_contact(log: CoreLog, depth: Depth) -> Bool {
+  (any entry in log.entries { entry.kind is :rock and entry.stretch.bottom == depth })
+    and (any entry in log.entries { entry.kind is :rock and entry.stretch.top == depth })
+}
+
+pub type Outcome = applied | needs(Stretch)
+
+// Makes the edit if `held` is enough for it, and otherwise says how wide the claim has to be.
+pub fn Draft.apply(edit self, action: Edit, held: Stretch) -> Outcome {
+  claim @base == old @base
+  claim if fails or result is :needs(_) { @log == old @log }
+  claim if succeeds and result is :needs(wider) { wider.covers(held) and wider != held }
+
+  // Nothing outside the claim changes.
+  claim every entry: Entry {
+    if @log.entries.has(entry) != (old @log).entries.has(entry) { held.covers(entry.stretch) }
+  }
+
+  // Where two intervals met, two still do, unless both were held.
+  claim every upper in (old @log).entries {
+    every lower in (old @log).entries {
+      if upper.kind is :rock and lower.kind is :rock and upper.stretch.bottom == lower.stretch.top {
+        has_contact(@log, lower.stretch.top)
+          or (held.covers(upper.stretch) and held.covers(lower.stretch))
+      }
+    }
+  }
+
+  // Nothing in a sampled stretch changes unless all of the sample is held.
+  claim every sample in (old @log).entries {
+    every entry: Entry {
+      if sample.kind is :sample and entry.stretch.overlaps(sample.stretch) {
+        @log.entries.has(entry) == (old @log).entries.has(entry) or held.covers(sample.stretch)
+      }
+    }
+  }
+
+  change = action.change_to(@log)
+  edited = @log.after(change)
+  needed = territory.needed(@log, change, held)
+  if needed != held { return :needs(needed) }
+  @log = edited
+  :applied
+}
+
+// The locks rule this out, unless the log was changed by something that ignores them.
+pub data Conflict { entry: Entry }
+
+pub Conflict is Shown {
+  fn text(self) -> Text {
+    "{@entry} was changed in the saved log while it was being edited here"
+  }
+}
+
+// Returns `current` with this draft's edits in it.
+pub fn Draft.merged_into(self, current: CoreLog) -> CoreLog {
+  claim if succeeds {
+    every entry: Entry {
+      result.entries.has(entry)
+        == if @has_edited(entry) { @log.entries.has(entry) } else { current.entries.has(entry) }
+    }
+  }
+
+  // What others added is still there, and what they removed doesn't come back.
+  claim if succeeds {
+    every entry: Entry {
+      if current.entries.has(entry) != @base.entries.has(entry) {
+        result.entries.has(entry) == current.entries.has(entry)
+      }
+    }
+  }
+
+  removed = @base.entries.filter(entry => not @log.has(entry))
+  added = @log.entries.filter(entry => not @base.has(entry))
+
+  // A save that reported a disk error may have gone through all the same.
+  if added.all(entry => current.has(entry)) and not removed.any(entry => current.has(entry)) {
+    return current
+  }
+
+  if removed.first_where(entry => not current.has(entry)) is some(entry) { fail Conflict { entry } }
+  current.after(Change { removed, added }) catch overlap { fail Conflict { entry: overlap.other } }
+}
+
+// Takes in what others have saved, and keeps the unsaved edits.
+pub fn Draft.catch_up(edit self, current: CoreLog) {
+  claim every entry: Entry {
+    if @has_edited(entry) { (old self).has_edited(entry) }
+  }
+
+  if current == @base { return }
+  @log = @merged_into(current)
+  @base = current
+}

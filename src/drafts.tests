@@ -1,0 +1,54 @@
+import ./examples { log_of, rock, sample, stretch }
+
+const sand = rock(0, 10, "sand")
+const shale = rock(10, 20, "shale")
+
+fn first_log() -> CoreLog { log_of([sand, shale]) }
+
+fn draft_with(action: Edit, held: Stretch) -> Draft {
+  var draft = Draft.of(first_log())
+  expect draft.apply(action, held) == :applied
+  draft
+}
+
+test "an edit waits until the claim is wide enough" {
+  var draft = Draft.of(first_log())
+  expect draft.apply(:move(10, 12), stretch(0, 10)) == :needs(stretch(0, 20))
+  expect not draft.has_edits()
+  expect draft.apply(:move(10, 12), stretch(0, 20)) == :applied
+  expect draft.has_edits()
+}
+
+test "neighbors' saves give the same log in either order" {
+  ann = draft_with(:split(4), stretch(0, 10))
+  bob = draft_with(:relabel(15, "mud"), stretch(10, 20))
+  both = log_of([rock(0, 4, "sand"), rock(4, 10, "sand"), rock(10, 20, "mud")])
+  expect bob.merged_into(ann.merged_into(first_log())) == both
+  expect ann.merged_into(bob.merged_into(first_log())) == both
+}
+
+test "catching up keeps the edits, and they're still unsaved" {
+  var ann = draft_with(:relabel(5, "grit"), stretch(0, 10))
+  ann.catch_up(log_of([sand, sample(12, 13, "S1")]))
+  expect ann.log == log_of([rock(0, 10, "grit"), sample(12, 13, "S1")])
+  expect ann.has_edits()
+}
+
+test "saving the same edits twice does no harm" {
+  ann = draft_with(:split(4), stretch(0, 10))
+  saved = ann.merged_into(first_log())
+  expect ann.merged_into(saved) == saved
+}
+
+test "an interval that was changed or removed by hand isn't overwritten" {
+  ann = draft_with(:split(4), stretch(0, 10))
+  by_hand = each(log_of([rock(0, 10, "grit"), shale]), log_of([shale]))
+  expect ann.merged_into(by_hand) fails Conflict { entry: rock(0, 10, "sand") }
+}
+
+test "nor is one that was added by hand" {
+  ann = draft_with(:add(rock(20, 30, "basalt")), stretch(20, 30))
+  expect ann.merged_into(log_of([sand, shale, rock(29, 31, "tuff")])) fails Conflict {
+    entry: rock(29, 31, "tuff"),
+  }
+}
