@@ -75,6 +75,16 @@ pub Conflict is Shown {
   }
 }
 
+spec fn is_apart(draft: Draft, current: CoreLog) -> Bool {
+  every mine: Entry {
+    every theirs: Entry {
+      if draft.has_edited(mine) and current.entries.has(theirs) != draft.base.entries.has(theirs) {
+        not mine.stretch.overlaps(theirs.stretch)
+      }
+    }
+  }
+}
+
 // Returns `current` with this draft's edits in it.
 pub fn Draft.merged_into(self, current: CoreLog) -> CoreLog {
   claim if succeeds {
@@ -93,6 +103,9 @@ pub fn Draft.merged_into(self, current: CoreLog) -> CoreLog {
     }
   }
 
+  // Work at different depths always merges.
+  claim if is_apart(self, current) { succeeds }
+
   removed = @base.entries.filter(entry => not @log.has(entry))
   added = @log.entries.filter(entry => not @base.has(entry))
 
@@ -102,7 +115,24 @@ pub fn Draft.merged_into(self, current: CoreLog) -> CoreLog {
   }
 
   if removed.first_where(entry => not current.has(entry)) is some(entry) { fail Conflict { entry } }
-  current.after(Change { removed, added }) catch overlap { fail Conflict { entry: overlap.other } }
+
+  prove every j in 0..added.size {
+    every i in 0..j { not added[i].clashes_with(added[j]) }
+  }
+
+  prove every mine in added {
+    every other in @log.entries { other == mine or not other.clashes_with(mine) }
+  }
+
+  prove if is_apart(self, current) {
+    every mine in added {
+      every other in current.entries { removed.has(other) or not other.clashes_with(mine) }
+    }
+  }
+
+  change = Change { removed, added }
+  prove if is_apart(self, current) { change.fits(current) }
+  current.after(change) catch overlap { fail Conflict { entry: overlap.other } }
 }
 
 // Takes in what others have saved, and keeps the unsaved edits.

@@ -88,7 +88,16 @@ pub fn CoreLog.entry_at(self, kind: Kind, depth: Depth) -> Entry? {
 // Entries are never altered in place. An edit removes some, and adds others.
 pub data Change { removed: List<Entry> = [], added: List<Entry> = [] }
 
+// Nothing that's added clashes with what's kept, or with another addition.
+pub spec fn Change.fits(self, log: CoreLog) -> Bool {
+  every at, added in @added {
+    (every other in log.entries { @removed.has(other) or not other.clashes_with(added) })
+      and (every other in @added[..at] { not other.clashes_with(added) })
+  }
+}
+
 pub fn CoreLog.after(self, change: Change) -> CoreLog {
+  claim if change.fits(self) { succeeds }
   claim if succeeds {
     every entry: Entry {
       result.entries.has(entry)
