@@ -19,6 +19,8 @@ pub fn Stretch.between(top: Depth, bottom: Depth) -> Stretch? {
   if top < bottom { Stretch { top, bottom } } else { none }
 }
 
+pub fn Stretch.centimeters(self) -> Int { @bottom.units - @top.units }
+
 pub fn Stretch.has(self, depth: Depth) -> Bool { @top <= depth < @bottom }
 
 pub fn Stretch.overlaps(self, other: Stretch) -> Bool {

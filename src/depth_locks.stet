@@ -1,0 +1,70 @@
+// Claims on depth, as locks on byte ranges of a shared file. Byte n stands for the centimeter that
+// begins n centimeters down. The kernel keeps the locks, so the file stays empty, and a claim ends
+// with its process however that ends.
+import io
+import system { Disk }
+import ./depths { Stretch }
+
+pub type DepthLock { file: io.File, pub readonly held: Stretch }
+
+// Somebody else holds some of `wanted`.
+pub data Taken { wanted: Stretch }
+
+pub fn DepthLock.acquire(path: Path, wanted: Stretch) -> DepthLock {
+  claim if succeeds { result.held == wanted and lock_bytes(_, wanted) returned _ }
+
+  // A new file would have none of the other sessions' locks, so a missing one isn't made here.
+  file = io.open_to_write(path, create: false)
+  lock_bytes(file, wanted)
+  DepthLock { file, held: wanted }
+}
+
+// Gets all of `wanted` or none of it, and never waits. So two sessions can't deadlock.
+pub fn DepthLock.widen(edit self, wanted: Stretch) {
+  require wanted.covers(@held)
+
+  claim if succeeds { @held == wanted and lock_bytes(_, wanted) returned _ }
+  claim if fails { @held == old @held }
+
+  lock_bytes(@file, wanted)
+  @held = wanted
+}
+
+pub fn DepthLock.narrow(edit self, kept: Stretch) {
+  require @held.covers(kept)
+
+  claim @held == kept
+  claim before unlock_bytes(_, freed) { not freed.overlaps(kept) }
+
+  // This comes first, so that after a failure the kernel holds more than `held`, and never less.
+  was = replace(edit @held, kept)
+  if Stretch.between(was.top, kept.top) is some(above) { unlock_bytes(@file, above) }
+  if Stretch.between(kept.bottom, was.bottom) is some(below) { unlock_bytes(@file, below) }
+}
+
+fn lock_bytes(file: io.File, wanted: Stretch) {
+  claim if succeeds {
+    any Disk.lock(_, at, count, mode) returned answer {
+      at == wanted.top.units
+        and at + count == wanted.bottom.units
+        and mode is :exclusive
+        and answer is :done
+    }
+  }
+
+  match Disk.lock(file.handle, wanted.top.units, wanted.centimeters(), :exclusive) {
+    :done => {}
+    :failed(:busy) => fail Taken { wanted }
+    :failed(reason) => fail file.error(reason)
+  }
+}
+
+fn unlock_bytes(file: io.File, freed: Stretch) {
+  claim before Disk.lock(_, at, count, _) {
+    at == freed.top.units and at + count == freed.bottom.units
+  }
+
+  if Disk.lock(file.handle, freed.top.units, freed.centimeters(), :unlock) is :failed(reason) {
+    fail file.error(reason)
+  }
+}

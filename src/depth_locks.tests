@@ -1,0 +1,48 @@
+import system { FakeDisk }
+import ./depths { Depth, deepest }
+import ./examples { stretch }
+
+fn disk_with_lock_file() -> FakeDisk {
+  var disk = FakeDisk.new()
+  disk.files["locks"] = []
+  disk
+}
+
+with Fs, Disk, FileInfo, FileControl = disk_with_lock_file()
+
+fn hold(top: Depth, bottom: Depth) -> DepthLock { DepthLock.acquire("locks", stretch(top, bottom)) }
+
+fn is_free(top: Depth, bottom: Depth) -> Bool {
+  _ = hold(top, bottom) catch Taken(_) { return false }
+  true
+}
+
+test "claims may touch, but can't share a centimeter" {
+  ann = hold(10, 20)
+  expect is_free(0, 10) and is_free(20, deepest)
+  expect not is_free(0, 10.01) and not is_free(19.99, 30)
+  _ = take ann
+  expect is_free(0, deepest)
+}
+
+test "a widening that's blocked on one side takes nothing on the other" {
+  var ann = hold(10, 20)
+  _bob = hold(25, 30)
+  expect ann.widen(stretch(0, 26)) fails Taken { .. }
+  expect is_free(0, 10) and is_free(20, 25) and not is_free(10, 20)
+
+  ann.widen(stretch(0, 25))
+  expect not is_free(0, 0.01) and not is_free(24.99, 25)
+}
+
+test "narrowing frees both ends, and keeps the middle" {
+  var ann = hold(0, 30)
+  ann.narrow(stretch(10, 20))
+  expect is_free(0, 10) and is_free(20, 30)
+  expect not is_free(10, 10.01) and not is_free(19.99, 20)
+}
+
+test "a disk without locks is an error, and not a claim" {
+  Disk.lock.answer_next(:failed(:unsupported))
+  expect hold(0, 10) fails io.Error { reason: :unsupported, .. }
+}
