@@ -7,7 +7,7 @@ import ./territory
 // `base` is the log as it was last read, and `log` is that with the unsaved edits.
 pub type Draft { pub readonly base: CoreLog, pub readonly log: CoreLog }
 
-pub fn Draft.of(saved: CoreLog) -> Draft { Draft { base: saved, log: saved } }
+pub fn Draft.of(take saved: CoreLog) -> Draft { Draft { base: copy saved, log: saved } }
 
 pub fn Draft.has_edits(self) -> Bool { @log != @base }
 

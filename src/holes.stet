@@ -1,5 +1,6 @@
 // The folder that holds one drill hole's files.
 import io
+import ./drafts { Draft }
 import ./log_format
 import ./logs { CoreLog }
 
@@ -7,14 +8,45 @@ pub data Hole { folder: Path }
 
 fn Hole.log_file(self) -> Path { "{@folder}/log.csv" }
 
+pub fn Hole.lock_file(self) -> Path { "{@folder}/depths.lock" }
+
 // Makes whatever is missing. A log that's already there is checked and kept.
 pub fn Hole.set_up(self) {
   io.make_folders(@folder)
-  io.update(@log_file(), saved => {
-    bytes = saved else return log_format.encode(CoreLog.new())
-    _ = log_format.decode(bytes)
-    copy bytes
-  })
+  if io.exists(@log_file()) {
+    _ = @read_log()
+  } else {
+    empty = log_format.encode(CoreLog.new())
+    io.save_new(@log_file(), empty, wait: save_patience) catch io.Error { reason: :exists, .. } {}
+  }
+
+  _ = io.open_to_write(@lock_file())
 }
 
 pub fn Hole.read_log(self) -> CoreLog { log_format.decode(io.read(@log_file())) }
+
+// A save takes milliseconds, so a turn that lasts this long belongs to a process that's stopped.
+const save_patience = 10s
+
+pub data SaveIsBusy {}
+
+pub SaveIsBusy is Shown {
+  fn text(self) -> Text {
+    "another save has been stuck for {save_patience}, so nothing was saved"
+  }
+}
+
+// Merges the draft into the log as it is now, and returns the result. Saves take turns, and each
+// replaces the file in one step.
+pub fn Hole.save(self, draft: Draft) -> CoreLog {
+  var merged = CoreLog.new()
+  io.update(@log_file(), wait: save_patience, saved => {
+    bytes = saved else fail io.error(@log_file(), :missing)
+    merged = draft.merged_into(log_format.decode(bytes))
+    log_format.encode(merged)
+  }) catch io.Error { reason: :busy, .. } {
+    fail SaveIsBusy {}
+  }
+
+  merged
+}

@@ -1,32 +1,52 @@
 import cli
 import io
-import system
+import ./depth_locks { Taken }
+import ./depths { Depth, Stretch }
 import ./holes { Hole }
 import ./listings
+import ./prompt { Ending }
+import ./sessions { Session }
 
 // Lets several geologists log different depths of one drill hole at the same time.
 // A hole is a folder, and depths are in meters, to the centimeter.
 type Command =
   | init(hole: cli.File)  // set up a hole's folder, keeping any log.csv that's in it
+  // claim a stretch, and edit it with commands on standard input
+  | session(hole: cli.File, Editing)
   | show(hole: cli.File)  // list the saved intervals and samples
 
-Command is cli.Cli
+data Editing {
+  from: Depth,
+  to: Depth,
+  keep_going: Bool,  // carry on after a refusal, even if the commands aren't typed at a terminal
+} where from < to, "FROM has to be above TO"
 
-fn run(command: Command) {
+Command is cli.Cli { session as "edit" }
+Editing is cli.Cli { from as "FROM", to as "TO" }
+
+fn run(command: Command) -> Ending {
   match command {
     :init(folder) => Hole { folder: folder.path() }.set_up()
+    :session(folder, editing) => return edit_hole(Hole { folder: folder.path() }, editing)
     :show(folder) => {
       log = Hole { folder: folder.path() }.read_log()
       io.write_stdout(listings.entries(log.entries))
     }
   }
+
+  :done
 }
 
-fn main() -> u8 {
+fn edit_hole(hole: Hole, editing: Editing) -> Ending {
+  var session = Session.open(hole, Stretch { top: editing.from, bottom: editing.to })
+  prompt.converse(edit session, editing.keep_going)
+}
+
+pub fn main() -> u8 {
   command = cli.read<Command>("corelog") catch e { return cli.report(e) }
-  run(command) catch e {
-    return io.report(2, "corelog: {system.unquoted_line("{e}")}")
+  ending = run(command) catch e {
+    prompt.report(if e is Taken(_) { :busy } else { :file_trouble }, "{e}")
   }
 
-  0
+  ending.exit_code
 }

@@ -1,22 +1,6 @@
 // These tests run the real main on a simulated machine.
 import server/scenarios { CommandResult, read_file, run_command, write_file }
-
-const first_log = """
-  kind,from,to,label
-  rock,0,10,sand
-  rock,10,20,shale
-  rock,20,30,basalt
-  rock,40,50,granite
-
-  """
-
-// Runs a test on a machine that has the hole h, with `first_log` in it.
-fn with_hole(scene: fn()) {
-  scenarios.run(main, autostart: false, files: [("h/log.csv", first_log)], () => {
-    expect run_command("init h") == CommandResult {}
-    scene()
-  })
-}
+import ./scenes { first_log, with_hole }
 
 test "init makes an empty log, and keeps one that's there" with scenarios {
   with_hole(() => {

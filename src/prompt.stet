@@ -1,0 +1,75 @@
+// Reads a session's requests from standard input, and answers them.
+import io
+import system
+import unix { Terminal }
+import ./holes { SaveIsBusy }
+import ./listings
+import ./log_format { Damaged }
+import ./requests { Request }
+import ./sessions { Refusal, Session }
+
+pub table Ending | exit_code: u8 {
+  done           | 0
+  refused        | 1
+  file_trouble   | 2
+  busy           | 3
+}
+
+pub fn report(ending: Ending, message: Str) -> Ending {
+  Log.line("corelog: {system.unquoted_line(message)}")
+  ending
+}
+
+// A script stops at its first refusal unless `keep_going` is set, since the lines after that one
+// were written for a log that it had changed.
+pub fn converse(edit session: Session, keep_going: Bool) -> Ending {
+  is_typed = Terminal.is_terminal(:input)
+  var input = io.stdin()
+  say("holding {session.held()}")
+  loop {
+    if is_typed { io.write_stdout(prompt_for(session)) }
+    line = input.read_line() else break
+    is_last = answer(edit session, line) catch e {
+      ending = match e {
+        io.Error(_) | Damaged(_) => report(:file_trouble, "{e}")
+        SaveIsBusy(_) => report(:busy, "{e}")
+        else => report(:refused, "{e}")
+      }
+
+      if is_typed or keep_going { continue }
+      return ending
+    }
+
+    if is_last { break }
+  }
+
+  if session.draft.has_edits() { return report(:refused, "the unsaved edits were dropped") }
+  :done
+}
+
+fn prompt_for(session: Session) -> Text {
+  "{session.held()}{if session.draft.has_edits() { " (unsaved)" } else { "" }}> "
+}
+
+// Returns true if the session is over.
+fn answer(edit session: Session, line: [u8]) -> Bool {
+  request = requests.parse(line) else return false
+  match request {
+    :change(action) => session.make(action)
+    :show => {
+      inside = session.draft.log.entries.filter(entry => entry.stretch.overlaps(session.held()))
+      io.write_stdout(listings.entries(inside))
+    }
+    :save => {
+      session.save()
+      say("saved")
+    }
+    :revert => session.revert()
+    :help => io.write_stdout(requests.help)
+    :quit => if session.draft.has_edits() { fail Refusal.unsaved }
+  }
+
+  request is :quit
+}
+
+fn say(line: Str) { io.write_stdout("{line}\n") }

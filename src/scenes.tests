@@ -1,0 +1,42 @@
+// Helpers for tests that run the real main on a simulated machine.
+import server/scenarios { CommandResult, HostProcess, becomes_true, run_command, start_command }
+import ./main as program
+
+pub const first_log = """
+  kind,from,to,label
+  rock,0,10,sand
+  rock,10,20,shale
+  rock,20,30,basalt
+  rock,40,50,granite
+
+  """
+
+// Runs a test on a machine that has the hole h, with `first_log` in it.
+pub fn with_hole(scene: fn()) {
+  scenarios.run(program.main, autostart: false, files: [("h/log.csv", first_log)], () => {
+    expect run_command("init h") == CommandResult {}
+    scene()
+  })
+}
+
+// The saved entries, as in "rock 0.00 10.00 sand".
+pub fn saved() -> List<Text> {
+  shown = run_command("show h")
+  expect shown.exit_code == 0
+  shown.stdout.lines().map(line => line.words().list().join(" "))
+}
+
+// Starts a session that stays open, and waits until it holds its depths.
+pub fn start_session(arguments: Str) -> HostProcess {
+  session = start_command("edit h {arguments} --keep-going")
+  expect becomes_true(1s, () => session.stdout().starts_with("holding "))
+  session
+}
+
+// Types a line, and returns what the session says to it.
+pub fn ask(session: HostProcess, line: Str) -> Text {
+  before = (session.stdout().size, session.stderr().size)
+  session.type_text("{line}\n")
+  scenarios.wait(1s)
+  "{session.stdout()[before.0..]}{session.stderr()[before.1..]}".trim_end()
+}

@@ -1,0 +1,75 @@
+import server/scenarios { CommandResult, read_file, run_command, start_command, write_file }
+import ./scenes { ask, first_log, saved, start_session, with_hole }
+
+test "neighbors edit at once, and each save keeps the other's" with scenarios {
+  with_hole(() => {
+    ann = start_session("0 10")
+    bob = start_session("10 20")
+    expect ask(ann, "split 4") == "" and ask(bob, "relabel 15 mud") == ""
+    expect read_file("h/log.csv") == first_log
+
+    expect ask(bob, "save") == "saved" and ask(ann, "save") == "saved"
+    expect saved()[..3] == ["rock 0.00 4.00 sand", "rock 4.00 10.00 sand", "rock 10.00 20.00 mud"]
+  })
+}
+
+test "held depths can't be claimed until their session ends, however it ends" with scenarios {
+  with_hole(() => {
+    ann = start_session("0 10")
+    expect run_command("edit h 9.99 20")
+      == CommandResult { exit_code: 3, stderr: "corelog: somebody else holds some of 9.99-20.00\n" }
+
+    if each(true, false) { ann.signal(:kill) } else { ann.type_text("quit\n") }
+    expect ann.wait_for_exit(1s) is not none
+    expect run_command("edit h 9.99 20") == CommandResult { stdout: "holding 9.99-20.00\n" }
+  })
+}
+
+test "quit doesn't drop unsaved edits, but revert does" with scenarios {
+  with_hole(() => {
+    ann = start_session("0 10")
+    expect ask(ann, "relabel 5 grit\nshow") == "rock  0.00  10.00  grit"
+    expect ask(ann, "quit") == "corelog: there are unsaved edits; save or revert them first"
+    expect ask(ann, "revert\nshow\nquit") == "rock  0.00  10.00  sand"
+    expect ann.exit_code() == 0
+  })
+}
+
+test "a script that's refused, or doesn't save, changes nothing and fails" with scenarios {
+  with_hole(() => {
+    (input, message) = each(
+      ("split 4\nsplit 4\nsave\n", "there's already a boundary at 4.00"),
+      ("split 4\n", "the unsaved edits were dropped"),
+    )
+
+    expect run_command("edit h 0 10", input: input) == CommandResult {
+      exit_code: 1,
+      stdout: "holding 0.00-10.00\n",
+      stderr: "corelog: {message}\n",
+    }
+
+    expect read_file("h/log.csv") == first_log
+  })
+}
+
+test "at a terminal there's a prompt, and a refusal doesn't end the session" with scenarios {
+  with_hole(() => {
+    ann = start_command("edit h 0 10", has_terminal: true)
+    expect ask(ann, "split 0").contains("there's already a boundary at 0.00")
+    expect ask(ann, "split 4").contains("0.00-10.00 (unsaved)>")
+  })
+}
+
+test "a change that was made by hand is merged, or else the save is refused" with scenarios {
+  with_hole(() => {
+    ann = start_session("0 10")
+    expect ask(ann, "split 4") == ""
+    write_file("h/log.csv", first_log.replace("sand", "grit"))
+    expect ask(ann, "save").contains("rock 0.00-10.00 sand was changed in the saved log")
+    expect saved()[0] == "rock 0.00 10.00 grit"
+
+    write_file("h/log.csv", first_log.replace("shale", "mud"))
+    expect ask(ann, "save") == "saved"
+    expect saved()[..3] == ["rock 0.00 4.00 sand", "rock 4.00 10.00 sand", "rock 10.00 20.00 mud"]
+  })
+}
