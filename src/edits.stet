@@ -33,6 +33,19 @@ pub Mistake is Shown {
   }
 }
 
+// Whether the place that the edit names is in the stretch, or at either end of it.
+pub fn Edit.touches(self, stretch: Stretch) -> Bool {
+  match self {
+    :add(entry) => entry.stretch.top <= stretch.bottom and stretch.top <= entry.stretch.bottom
+    :remove(_, at)
+      | :relabel(at, _)
+      | :split(at)
+      | :join(at, _)
+      | :move(at, _)
+      | :resample(at, _) => stretch.top <= at <= stretch.bottom
+  }
+}
+
 // Works out what the edit would remove and add. `CoreLog.after` checks that the additions fit.
 pub fn Edit.change_to(self, log: CoreLog) -> Change {
   match self {

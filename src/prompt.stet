@@ -2,6 +2,7 @@
 import io
 import system
 import unix { Terminal }
+import ./depth_locks { Taken }
 import ./holes { SaveIsBusy }
 import ./listings
 import ./log_format { Damaged }
@@ -32,7 +33,7 @@ pub fn converse(edit session: Session, keep_going: Bool) -> Ending {
     is_last = answer(edit session, line) catch e {
       ending = match e {
         io.Error(_) | Damaged(_) => report(:file_trouble, "{e}")
-        SaveIsBusy(_) => report(:busy, "{e}")
+        Taken(_) | SaveIsBusy(_) => report(:busy, "{e}")
         else => report(:refused, "{e}")
       }
 
@@ -54,10 +55,13 @@ fn prompt_for(session: Session) -> Text {
 // Returns true if the session is over.
 fn answer(edit session: Session, line: [u8]) -> Bool {
   request = requests.parse(line) else return false
+  held = session.held()
   match request {
     :change(action) => session.make(action)
+    :widen(more) => session.widen(more)
+    :narrow(kept) => session.narrow(kept)
     :show => {
-      inside = session.draft.log.entries.filter(entry => entry.stretch.overlaps(session.held()))
+      inside = session.draft.log.entries.filter(entry => entry.stretch.overlaps(held))
       io.write_stdout(listings.entries(inside))
     }
     :save => {
@@ -69,6 +73,7 @@ fn answer(edit session: Session, line: [u8]) -> Bool {
     :quit => if session.draft.has_edits() { fail Refusal.unsaved }
   }
 
+  if session.held() != held { say("holding {session.held()}") }
   request is :quit
 }
 

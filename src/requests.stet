@@ -3,7 +3,15 @@ import ./depths { Depth, Meters, Stretch }
 import ./edits { Edit }
 import ./logs { Entry, Kind, Label }
 
-pub type Request = change(Edit) | show | save | revert | help | quit
+pub type Request =
+  | change(Edit)
+  | widen(Stretch)
+  | narrow(Stretch)
+  | show
+  | save
+  | revert
+  | help
+  | quit
 
 pub const help = """
   add FROM TO ROCK      log an interval in a gap
@@ -15,6 +23,8 @@ pub const help = """
   sample FROM TO TAG    mark a stretch as sampled
   resample AT FROM TO   change the depths of the sample at AT
   unsample AT           remove the sample at AT
+  widen FROM TO         add these depths to your claim, and any in between
+  narrow FROM TO        give up all of your claim but these depths
   show                  list what's in your claim, with your edits
   save                  merge your edits into the log
   revert                drop your unsaved edits
@@ -61,6 +71,8 @@ pub fn parse(line: [u8]) -> Request? {
     ["sample", top, bottom, _, ..] => :change(:add(entry(:sample, top, bottom, words[3..])))
     ["resample", at, top, bottom] => :change(:resample(depth(at), stretch(top, bottom)))
     ["unsample", at] => :change(:remove(:sample, depth(at)))
+    ["widen", top, bottom] => :widen(stretch(top, bottom))
+    ["narrow", top, bottom] => :narrow(stretch(top, bottom))
     ["show"] => :show
     ["save"] => :save
     ["revert"] => :revert

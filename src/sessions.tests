@@ -73,3 +73,65 @@ test "a change that was made by hand is merged, or else the save is refused" wit
     expect saved()[..3] == ["rock 0.00 4.00 sand", "rock 4.00 10.00 sand", "rock 10.00 20.00 mud"]
   })
 }
+
+test "moving a shared boundary widens the claim over a free neighbor" with scenarios {
+  with_hole(() => {
+    ann = start_session("0 10")
+    expect ask(ann, "move 10 12") == "holding 0.00-20.00"
+    expect run_command("edit h 19 20").exit_code == 3
+
+    expect ask(ann, "narrow 0 12").contains("there are unsaved edits")
+    expect ask(ann, "save\nnarrow 0 12") == "saved\nholding 0.00-12.00"
+    expect run_command("edit h 12 20").exit_code == 0
+    expect saved()[..2] == ["rock 0.00 12.00 sand", "rock 12.00 20.00 shale"]
+  })
+}
+
+test "two sessions that widen toward each other are refused, and keep what they had"
+    with scenarios {
+  with_hole(() => {
+    ann = start_session("0 10")
+    bob = start_session("10 20")
+    expect ask(ann, "relabel 5 grit") == "" and ask(bob, "relabel 15 mud") == ""
+    expect ask(ann, "move 10 12") == "corelog: somebody else holds some of 0.00-20.00"
+    expect ask(bob, "move 10 8") == "corelog: somebody else holds some of 0.00-20.00"
+
+    // Once one gives way, the other works with what he saved.
+    expect ask(bob, "save\nquit") == "saved"
+    expect ask(ann, "move 10 12\nsave") == "holding 0.00-20.00\nsaved"
+    expect saved()[..2] == ["rock 0.00 12.00 grit", "rock 12.00 20.00 mud"]
+  })
+}
+
+test "a sample that crosses into a neighbor's claim guards the rock on both sides" with scenarios {
+  with_hole(() => {
+    expect run_command("edit h 0 10", input: "sample 9 11 S1\nsave\n").exit_code == 0
+    ann = start_session("0 10")
+    bob = start_session("10 20")
+    expect ask(ann, each("relabel 5 grit", "unsample 9", "resample 9 8 10"))
+      == "corelog: somebody else holds some of 0.00-11.00"
+    expect ask(bob, "split 15") == "corelog: somebody else holds some of 9.00-20.00"
+
+    expect ask(bob, "narrow 11 20") == "holding 11.00-20.00"
+    expect ask(ann, "relabel 5 grit") == "holding 0.00-11.00"
+  })
+}
+
+test "a boundary stays put while the interval beyond it is somebody's unsaved work" with scenarios {
+  with_hole(() => {
+    ann = start_session("20 30")
+    bob = start_session("30 40")
+    expect ask(bob, "add 30 40 clay") == ""
+    expect ask(ann, "move 30 29") == "corelog: somebody else holds some of 20.00-30.01"
+  })
+}
+
+test "a claim doesn't grow for a mistyped depth, or by narrowing" with scenarios {
+  with_hole(() => {
+    ann = start_session("0 10")
+    expect ask(ann, "split 45")
+      == "corelog: that's outside your claim on 0.00-10.00; widen it first"
+    expect ask(ann, "narrow 5 15").contains("can only narrow to depths inside it")
+    expect ask(ann, "widen 40 50\nsplit 45") == "holding 0.00-50.00"
+  })
+}
