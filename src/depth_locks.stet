@@ -10,10 +10,6 @@ pub type DepthLock { file: io.File, pub readonly held: Stretch }
 // Somebody else holds some of `wanted`.
 pub data Taken { wanted: Stretch }
 
-pub Taken is Shown {
-  fn text(self) -> Text { "somebody else holds some of {@wanted}" }
-}
-
 pub fn DepthLock.acquire(path: Path, wanted: Stretch) -> DepthLock {
   claim if succeeds { result.held == wanted and lock_bytes(_, wanted) returned _ }
 

@@ -1,4 +1,5 @@
 // Depths down a drill hole, and stretches between them.
+import json { Json }
 
 pub type Meters = Decimal(2)
 
@@ -10,6 +11,8 @@ pub type Depth = Meters where 0 <= it <= deepest
 // A stretch includes its top but not its bottom, so two that only touch don't overlap.
 pub data Stretch { top: Depth, bottom: Depth }
   where top < bottom, "the top has to be above the bottom"
+
+pub Stretch is Json
 
 pub Stretch is Shown {
   fn text(self) -> Text { "{@top}-{@bottom}" }

@@ -10,9 +10,11 @@ fn Hole.log_file(self) -> Path { "{@folder}/log.csv" }
 
 pub fn Hole.lock_file(self) -> Path { "{@folder}/depths.lock" }
 
+pub fn Hole.cards_folder(self) -> Path { "{@folder}/sessions" }
+
 // Makes whatever is missing. A log that's already there is checked and kept.
 pub fn Hole.set_up(self) {
-  io.make_folders(@folder)
+  io.make_folders(@cards_folder())
   if io.exists(@log_file()) {
     _ = @read_log()
   } else {

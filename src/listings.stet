@@ -1,13 +1,24 @@
 // Tables for people to read.
 import unicode
 import ./logs { Entry }
+import ./roster { Card }
 
 pub fn entries(listed: [Entry]) -> Text {
   if listed.is_empty() { return "nothing is logged\n" }
-  rows = listed.map(entry => row(entry))
+  rows = listed.map(entry => entry_row(entry))
   unicode.format_table(rows, [:left, :right, :right, :left])
 }
 
-fn row(entry: Entry) -> List<Text> {
+fn entry_row(entry: Entry) -> List<Text> {
   [entry.kind.name, "{entry.stretch.top}", "{entry.stretch.bottom}", entry.label]
+}
+
+pub fn cards(listed: [Card]) -> Text {
+  if listed.is_empty() { return "nothing is claimed\n" }
+  rows = listed.map(card => card_row(card))
+  unicode.format_table(rows, [:right, :right, :left, :left])
+}
+
+fn card_row(card: Card) -> List<Text> {
+  ["{card.held.top}", "{card.held.bottom}", card.name, "process {card.pid}"]
 }

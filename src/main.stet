@@ -1,11 +1,12 @@
 import cli
 import io
-import ./depth_locks { Taken }
 import ./depths { Depth, Stretch }
 import ./holes { Hole }
 import ./listings
+import ./logs { Label }
 import ./prompt { Ending }
-import ./sessions { Session }
+import ./roster
+import ./sessions { Blocked, Session }
 
 // Lets several geologists log different depths of one drill hole at the same time.
 // A hole is a folder, and depths are in meters, to the centimeter.
@@ -14,15 +15,17 @@ type Command =
   // claim a stretch, and edit it with commands on standard input
   | session(hole: cli.File, Editing)
   | show(hole: cli.File)  // list the saved intervals and samples
+  | who(hole: cli.File)   // list who holds which depths
 
 data Editing {
   from: Depth,
   to: Depth,
+  name: Label?,      // the name that others see, if it isn't $USER
   keep_going: Bool,  // carry on after a refusal, even if the commands aren't typed at a terminal
 } where from < to, "FROM has to be above TO"
 
 Command is cli.Cli { session as "edit" }
-Editing is cli.Cli { from as "FROM", to as "TO" }
+Editing is cli.Cli { from as "FROM", to as "TO", name as "--as NAME" }
 
 fn run(command: Command) -> Ending {
   match command {
@@ -32,20 +35,24 @@ fn run(command: Command) -> Ending {
       log = Hole { folder: folder.path() }.read_log()
       io.write_stdout(listings.entries(log.entries))
     }
+    :who(folder) => io.write_stdout(listings.cards(roster.active(Hole { folder: folder.path() })))
   }
 
   :done
 }
 
 fn edit_hole(hole: Hole, editing: Editing) -> Ending {
-  var session = Session.open(hole, Stretch { top: editing.from, bottom: editing.to })
+  name = editing.name else login_name() else "somebody"
+  var session = Session.open(hole, name, Stretch { top: editing.from, bottom: editing.to })
   prompt.converse(edit session, editing.keep_going)
 }
+
+fn login_name() -> Label? { Label.of("{try Env.get("USER")}") }
 
 pub fn main() -> u8 {
   command = cli.read<Command>("corelog") catch e { return cli.report(e) }
   ending = run(command) catch e {
-    prompt.report(if e is Taken(_) { :busy } else { :file_trouble }, "{e}")
+    prompt.report(if e is Blocked(_) { :busy } else { :file_trouble }, "{e}")
   }
 
   ending.exit_code

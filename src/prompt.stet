@@ -2,12 +2,12 @@
 import io
 import system
 import unix { Terminal }
-import ./depth_locks { Taken }
 import ./holes { SaveIsBusy }
 import ./listings
 import ./log_format { Damaged }
 import ./requests { Request }
-import ./sessions { Refusal, Session }
+import ./roster
+import ./sessions { Blocked, Refusal, Session }
 
 pub table Ending | exit_code: u8 {
   done           | 0
@@ -33,7 +33,7 @@ pub fn converse(edit session: Session, keep_going: Bool) -> Ending {
     is_last = answer(edit session, line) catch e {
       ending = match e {
         io.Error(_) | Damaged(_) => report(:file_trouble, "{e}")
-        Taken(_) | SaveIsBusy(_) => report(:busy, "{e}")
+        Blocked(_) | SaveIsBusy(_) => report(:busy, "{e}")
         else => report(:refused, "{e}")
       }
 
@@ -64,6 +64,7 @@ fn answer(edit session: Session, line: [u8]) -> Bool {
       inside = session.draft.log.entries.filter(entry => entry.stretch.overlaps(held))
       io.write_stdout(listings.entries(inside))
     }
+    :who => io.write_stdout(listings.cards(roster.active(session.hole)))
     :save => {
       session.save()
       say("saved")

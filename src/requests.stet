@@ -8,6 +8,7 @@ pub type Request =
   | widen(Stretch)
   | narrow(Stretch)
   | show
+  | who
   | save
   | revert
   | help
@@ -26,6 +27,7 @@ pub const help = """
   widen FROM TO         add these depths to your claim, and any in between
   narrow FROM TO        give up all of your claim but these depths
   show                  list what's in your claim, with your edits
+  who                   list who holds which depths
   save                  merge your edits into the log
   revert                drop your unsaved edits
   quit                  give up your claim
@@ -74,6 +76,7 @@ pub fn parse(line: [u8]) -> Request? {
     ["widen", top, bottom] => :widen(stretch(top, bottom))
     ["narrow", top, bottom] => :narrow(stretch(top, bottom))
     ["show"] => :show
+    ["who"] => :who
     ["save"] => :save
     ["revert"] => :revert
     ["quit"] => :quit

@@ -40,3 +40,11 @@ pub fn ask(session: HostProcess, line: Str) -> Text {
   scenarios.wait(1s)
   "{session.stdout()[before.0..]}{session.stderr()[before.1..]}".trim_end()
 }
+
+// The active claims, as in "0.00 10.00 ann".
+pub fn claims() -> List<Text> {
+  listed = run_command("who h")
+  expect listed.exit_code == 0
+  if listed.stdout == "nothing is claimed\n" { return [] }
+  listed.stdout.lines().map(line => line.cut_text("process").0.words().list().join(" "))
+}

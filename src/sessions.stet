@@ -1,12 +1,13 @@
 // One geologist's claim on a stretch of a hole, and their work in it.
-import ./depth_locks { DepthLock }
+import ./depth_locks { DepthLock, Taken }
 import ./depths { Stretch }
 import ./drafts { Draft }
 import ./edits { Edit }
 import ./holes { Hole }
-import ./logs { Entry }
+import ./logs { Entry, Label }
+import ./roster { Card, Seat }
 
-pub type Session { hole: Hole, lock: DepthLock, pub readonly draft: Draft }
+pub type Session { pub readonly hole: Hole, lock: DepthLock, seat: Seat, pub readonly draft: Draft }
   // Whatever a save would add or remove lies in the depths that are locked.
   claim @draft.stays_within(@lock.held)
 
@@ -22,10 +23,33 @@ pub Refusal is Shown {
   }
 }
 
-pub fn Session.open(hole: Hole, wanted: Stretch) -> Session {
+// Other sessions hold some of `wanted`.
+pub data Blocked { wanted: Stretch, holders: List<Card> }
+
+pub Blocked is Shown {
+  fn text(self) -> Text {
+    if @holders.is_empty() {
+      return "that needs {@wanted}, but somebody else holds some of it"
+    }
+
+    "that needs {@wanted}, but {@holders.map(card => "{card}").join(" and ")}"
+  }
+}
+
+fn blocked(hole: Hole, wanted: Stretch, own_card: Card?) -> Blocked {
+  // The refusal stands whether or not it can name anybody.
+  cards = roster.active(hole) catch _ { [] }
+  Blocked { wanted, holders: cards.filter(card => card != own_card and card.held.overlaps(wanted)) }
+}
+
+pub fn Session.open(hole: Hole, name: Label, wanted: Stretch) -> Session {
   // The log is read after the lock is taken, so it has all that the last holder saved.
-  lock = DepthLock.acquire(hole.lock_file(), wanted)
-  Session { hole, lock, draft: Draft.of(hole.read_log()) }
+  lock = DepthLock.acquire(hole.lock_file(), wanted) catch Taken(_) {
+    fail blocked(hole, wanted, none)
+  }
+
+  draft = Draft.of(hole.read_log())
+  Session { hole, lock, seat: Seat.occupy(hole, name, wanted), draft }
 }
 
 pub fn Session.held(self) -> Stretch { @lock.held }
@@ -45,7 +69,7 @@ pub fn Session.make(edit self, action: Edit) {
   if not action.touches(held) { fail Refusal.out_of_reach(held) }
 
   @widen_to_make(action) catch e {
-    @lock.narrow(held)
+    @shrink_to(held)
     fail e
   }
 }
@@ -64,21 +88,43 @@ fn Session.widen_to_make(edit self, action: Edit) {
     @catch_up()
     match @draft.apply(action, @lock.held) {
       :applied => return
-      :needs(wider) => @lock.widen(wider)
+      :needs(wider) => @grow_to(wider)
     }
   }
 }
 
 pub fn Session.widen(edit self, more: Stretch) {
-  @lock.widen(@lock.held.widened(more))
-  @catch_up()
+  claim @lock.held == if fails { old @lock.held } else { (old @lock.held).widened(more) }
+
+  held = @lock.held
+  {
+    @grow_to(held.widened(more))
+    @catch_up()
+  } catch e {
+    @shrink_to(held)
+    fail e
+  }
 }
 
 // An unsaved edit relies on all that was held when it was made, and not just on what it changed.
 pub fn Session.narrow(edit self, kept: Stretch) {
   if @draft.has_edits() { fail Refusal.unsaved }
   if not @lock.held.covers(kept) { fail Refusal.not_held(@lock.held) }
+  @shrink_to(kept)
+}
+
+fn Session.grow_to(edit self, wider: Stretch) {
+  require wider.covers(@lock.held)
+
+  @lock.widen(wider) catch Taken(_) { fail blocked(@hole, wider, @seat.card) }
+  @seat.post(wider)
+}
+
+fn Session.shrink_to(edit self, kept: Stretch) {
+  proved require @draft.stays_within(kept)
+
   @lock.narrow(kept)
+  if @seat.card.held != kept { @seat.post(kept) }
 }
 
 pub fn Session.save(edit self) { @draft = Draft.of(@hole.save(@draft)) }

@@ -3,8 +3,8 @@ import ./scenes { ask, first_log, saved, start_session, with_hole }
 
 test "neighbors edit at once, and each save keeps the other's" with scenarios {
   with_hole(() => {
-    ann = start_session("0 10")
-    bob = start_session("10 20")
+    ann = start_session("0 10 --as ann")
+    bob = start_session("10 20 --as bob")
     expect ask(ann, "split 4") == "" and ask(bob, "relabel 15 mud") == ""
     expect read_file("h/log.csv") == first_log
 
@@ -15,9 +15,11 @@ test "neighbors edit at once, and each save keeps the other's" with scenarios {
 
 test "held depths can't be claimed until their session ends, however it ends" with scenarios {
   with_hole(() => {
-    ann = start_session("0 10")
-    expect run_command("edit h 9.99 20")
-      == CommandResult { exit_code: 3, stderr: "corelog: somebody else holds some of 9.99-20.00\n" }
+    ann = start_session("0 10 --as ann")
+    expect run_command("edit h 9.99 20") == CommandResult {
+      exit_code: 3,
+      stderr: "corelog: that needs 9.99-20.00, but ann holds 0.00-10.00\n",
+    }
 
     if each(true, false) { ann.signal(:kill) } else { ann.type_text("quit\n") }
     expect ann.wait_for_exit(1s) is not none
@@ -27,7 +29,7 @@ test "held depths can't be claimed until their session ends, however it ends" wi
 
 test "quit doesn't drop unsaved edits, but revert does" with scenarios {
   with_hole(() => {
-    ann = start_session("0 10")
+    ann = start_session("0 10 --as ann")
     expect ask(ann, "relabel 5 grit\nshow") == "rock  0.00  10.00  grit"
     expect ask(ann, "quit") == "corelog: there are unsaved edits; save or revert them first"
     expect ask(ann, "revert\nshow\nquit") == "rock  0.00  10.00  sand"
@@ -62,7 +64,7 @@ test "at a terminal there's a prompt, and a refusal doesn't end the session" wit
 
 test "a change that was made by hand is merged, or else the save is refused" with scenarios {
   with_hole(() => {
-    ann = start_session("0 10")
+    ann = start_session("0 10 --as ann")
     expect ask(ann, "split 4") == ""
     write_file("h/log.csv", first_log.replace("sand", "grit"))
     expect ask(ann, "save").contains("rock 0.00-10.00 sand was changed in the saved log")
@@ -76,7 +78,7 @@ test "a change that was made by hand is merged, or else the save is refused" wit
 
 test "moving a shared boundary widens the claim over a free neighbor" with scenarios {
   with_hole(() => {
-    ann = start_session("0 10")
+    ann = start_session("0 10 --as ann")
     expect ask(ann, "move 10 12") == "holding 0.00-20.00"
     expect run_command("edit h 19 20").exit_code == 3
 
@@ -90,11 +92,11 @@ test "moving a shared boundary widens the claim over a free neighbor" with scena
 test "two sessions that widen toward each other are refused, and keep what they had"
     with scenarios {
   with_hole(() => {
-    ann = start_session("0 10")
-    bob = start_session("10 20")
+    ann = start_session("0 10 --as ann")
+    bob = start_session("10 20 --as bob")
     expect ask(ann, "relabel 5 grit") == "" and ask(bob, "relabel 15 mud") == ""
-    expect ask(ann, "move 10 12") == "corelog: somebody else holds some of 0.00-20.00"
-    expect ask(bob, "move 10 8") == "corelog: somebody else holds some of 0.00-20.00"
+    expect ask(ann, "move 10 12") == "corelog: that needs 0.00-20.00, but bob holds 10.00-20.00"
+    expect ask(bob, "move 10 8") == "corelog: that needs 0.00-20.00, but ann holds 0.00-10.00"
 
     // Once one gives way, the other works with what he saved.
     expect ask(bob, "save\nquit") == "saved"
@@ -106,11 +108,11 @@ test "two sessions that widen toward each other are refused, and keep what they 
 test "a sample that crosses into a neighbor's claim guards the rock on both sides" with scenarios {
   with_hole(() => {
     expect run_command("edit h 0 10", input: "sample 9 11 S1\nsave\n").exit_code == 0
-    ann = start_session("0 10")
-    bob = start_session("10 20")
+    ann = start_session("0 10 --as ann")
+    bob = start_session("10 20 --as bob")
     expect ask(ann, each("relabel 5 grit", "unsample 9", "resample 9 8 10"))
-      == "corelog: somebody else holds some of 0.00-11.00"
-    expect ask(bob, "split 15") == "corelog: somebody else holds some of 9.00-20.00"
+      == "corelog: that needs 0.00-11.00, but bob holds 10.00-20.00"
+    expect ask(bob, "split 15") == "corelog: that needs 9.00-20.00, but ann holds 0.00-10.00"
 
     expect ask(bob, "narrow 11 20") == "holding 11.00-20.00"
     expect ask(ann, "relabel 5 grit") == "holding 0.00-11.00"
@@ -119,16 +121,16 @@ test "a sample that crosses into a neighbor's claim guards the rock on both side
 
 test "a boundary stays put while the interval beyond it is somebody's unsaved work" with scenarios {
   with_hole(() => {
-    ann = start_session("20 30")
-    bob = start_session("30 40")
+    ann = start_session("20 30 --as ann")
+    bob = start_session("30 40 --as bob")
     expect ask(bob, "add 30 40 clay") == ""
-    expect ask(ann, "move 30 29") == "corelog: somebody else holds some of 20.00-30.01"
+    expect ask(ann, "move 30 29") == "corelog: that needs 20.00-30.01, but bob holds 30.00-40.00"
   })
 }
 
 test "a claim doesn't grow for a mistyped depth, or by narrowing" with scenarios {
   with_hole(() => {
-    ann = start_session("0 10")
+    ann = start_session("0 10 --as ann")
     expect ask(ann, "split 45")
       == "corelog: that's outside your claim on 0.00-10.00; widen it first"
     expect ask(ann, "narrow 5 15").contains("can only narrow to depths inside it")

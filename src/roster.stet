@@ -1,0 +1,83 @@
+// Who holds what. The kernel doesn't say whose a lock is, so each session takes a numbered seat and
+// keeps a card there. Cards are only for display, and never decide who may edit.
+import io
+import json { Json }
+import system { Disk }
+import unix { Process }
+import ./depths { Stretch }
+import ./holes { Hole }
+import ./logs { Label }
+
+pub data Card { name: Label, pid: Int, held: Stretch }
+
+pub Card is Json { is_saved = true }
+
+pub Card is Shown {
+  fn text(self) -> Text { "{@name} holds {@held}" }
+}
+
+// A seat is two bytes of the lock file, far beyond any depth. The first is locked to take the seat,
+// and the second once the card is written. So a card that a dead session left is never believed.
+fn taken_byte(seat: u32) -> Int { (1 << 61) + 2 * Int(seat) }
+
+fn ready_byte(seat: u32) -> Int { taken_byte(seat) + 1 }
+
+fn card_file(hole: Hole, seat: u32) -> Path { "{hole.cards_folder()}/{seat}" }
+
+// `locks` is only kept to hold the seat.
+pub type Seat { locks: io.File, card_file: Path, pub readonly card: Card }
+
+pub fn Seat.occupy(hole: Hole, name: Label, held: Stretch) -> Seat {
+  locks = io.open_to_write(hole.lock_file(), create: false)
+  var number: u32 = 0
+  while not try_lock(locks, taken_byte(number)) { number += 1 }
+
+  // The old card may be another user's, which can be removed but not saved over.
+  io.remove(card_file(hole, number), durable: false)
+  card = Card { name, pid: Process.pid(), held }
+  var seat = Seat { locks, card_file: card_file(hole, number), card }
+  seat.post(held)
+  if not try_lock(seat.locks, ready_byte(number)) { fail seat.locks.error(:busy) }
+  seat
+}
+
+pub fn Seat.post(edit self, held: Stretch) {
+  card = Card { ..@card, held }
+
+  // No session outlives a power cut, so neither need its card.
+  io.save(@card_file, json.encode(card), durable: false)
+  @card = card
+}
+
+fn try_lock(locks: io.File, byte: Int) -> Bool {
+  match Disk.lock(locks.handle, byte, 1, :exclusive) {
+    :done => true
+    :failed(:busy) => false
+    :failed(reason) => fail locks.error(reason)
+  }
+}
+
+// The cards of the sessions that are running, from the top down. It locks nothing.
+pub fn active(hole: Hole) -> List<Card> {
+  locks = io.open(hole.lock_file())
+  var cards = List<Card>()
+  for name in io.list_names(hole.cards_folder()) {
+    // Any other name is a card that's still being written.
+    seat = seat_named(name) else continue
+    match Disk.is_locked(locks.handle, ready_byte(seat), 1) {
+      :locked => if read_card(card_file(hole, seat)) is some(card) { cards.push(card) }
+      :unlocked => {}
+      :failed(reason) => fail locks.error(reason)
+    }
+  }
+
+  cards.sorted_by(card => card.held.top)
+}
+
+fn seat_named(name: Str) -> u32? { u32.of(try name.parse_digits(10)) }
+
+// Returns none if the session has just ended, and the next one is taking its seat.
+fn read_card(path: Path) -> Card? {
+  text = io.read_text(path) catch io.Error { reason: :missing, .. } { return none }
+  json.decode<Card>(text) catch _ { fail io.error(path, :invalid) }
+}
