@@ -20,9 +20,11 @@ pub fn Entry.clashes_with(self, other: Entry) -> Bool {
 }
 
 // A log has its rock intervals from the top down, and then its samples.
-fn Entry.precedes(self, other: Entry) -> Bool {
-  if @kind == other.kind { @stretch.bottom <= other.stretch.top } else { @kind is :rock }
+fn Entry.is_before(self, kind: Kind, depth: Depth) -> Bool {
+  if @kind == kind { @stretch.bottom <= depth } else { @kind is :rock }
 }
+
+fn Entry.precedes(self, other: Entry) -> Bool { @is_before(other.kind, other.stretch.top) }
 
 pub type CoreLog { pub readonly entries: List<Entry> = [] }
   claim every i in 0..@entries.size {
@@ -82,7 +84,14 @@ pub fn CoreLog.remove(edit self, entry: Entry) {
 }
 
 pub fn CoreLog.entry_at(self, kind: Kind, depth: Depth) -> Entry? {
-  @entries.first_where(entry => entry.kind == kind and entry.stretch.has(depth))
+  claim if result is some(entry) { @entries.has(entry) }
+  claim every entry in @entries {
+    (result == entry) == (entry.kind == kind and entry.stretch.has(depth))
+  }
+
+  at = @entries.partition_point(entry => entry.is_before(kind, depth))
+  entry = try @entries.get(at)
+  if entry.kind == kind and entry.stretch.has(depth) { entry } else { none }
 }
 
 // Entries are never altered in place. An edit removes some, and adds others.

@@ -1,5 +1,6 @@
 import cli
 import io
+import ./charts
 import ./depths { Depth, Stretch }
 import ./holes { Hole }
 import ./listings
@@ -14,8 +15,9 @@ type Command =
   | init(hole: cli.File)  // set up a hole's folder, keeping any log.csv that's in it
   // claim a stretch, and edit it with commands on standard input
   | session(hole: cli.File, Editing)
-  | show(hole: cli.File)  // list the saved intervals and samples
-  | who(hole: cli.File)   // list who holds which depths
+  | show(hole: cli.File)             // list the saved intervals and samples
+  | chart(hole: cli.File, Charting)  // draw a strip chart, with the gaps and the active claims
+  | who(hole: cli.File)              // list who holds which depths
 
 data Editing {
   from: Depth,
@@ -24,8 +26,15 @@ data Editing {
   keep_going: Bool,  // carry on after a refusal, even if the commands aren't typed at a terminal
 } where from < to, "FROM has to be above TO"
 
+data Charting {
+  from: Depth = 0,
+  to: Depth?,  // where to stop, if not at the deepest depth that's logged or claimed
+  rows: charts.Rows = charts.usual_rows,  // the height to scale it to
+} where to is not some(bottom) or from < bottom, "--from has to be above --to"
+
 Command is cli.Cli { session as "edit" }
 Editing is cli.Cli { from as "FROM", to as "TO", name as "--as NAME" }
+Charting is cli.Cli { from as "--from DEPTH", to as "--to DEPTH" }
 
 fn run(command: Command) -> Ending {
   match command {
@@ -34,6 +43,10 @@ fn run(command: Command) -> Ending {
     :show(folder) => {
       log = Hole { folder: folder.path() }.read_log()
       io.write_stdout(listings.entries(log.entries))
+    }
+    :chart(folder, Charting { from, to, rows }) => {
+      hole = Hole { folder: folder.path() }
+      io.write_stdout(charts.draw(hole.read_log(), roster.active(hole), from, to, rows))
     }
     :who(folder) => io.write_stdout(listings.cards(roster.active(Hole { folder: folder.path() })))
   }

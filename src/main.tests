@@ -1,6 +1,6 @@
 // These tests run the real main on a simulated machine.
 import server/scenarios { CommandResult, read_file, run_command, write_file }
-import ./scenes { first_log, with_hole }
+import ./scenes { ask, first_log, start_session, with_hole }
 
 test "init makes an empty log, and keeps one that's there" with scenarios {
   with_hole(() => {
@@ -27,5 +27,29 @@ test "a missing or damaged log is reported" with scenarios {
       exit_code: 2,
       stderr: "corelog: the log can't be read: line 2: 5.00 isn't above 2.00\n",
     }
+  })
+}
+
+test "the chart has live claims, and only a session's own chart has its edits" with scenarios {
+  with_hole(() => {
+    ann = start_session("25 35 --as ann")
+    expect ask(ann, "add 30 35 tuff\nchart").contains("tuff")
+    expect run_command("chart h --from 20 --to 40 --rows 4").stdout == """
+      depth  core        rock       sample  claim
+      20.00  |........|  basalt
+      25.00  |........|                     # ann 25.00-35.00
+      30.00              << GAP >>          #
+      35.00
+      40.00
+      10.00 m of 20.00-40.00 isn't logged
+
+      """
+  })
+}
+
+test "a stretch that's empty or upside down is a usage error" with scenarios {
+  with_hole(() => {
+    result = run_command(each("edit h 5 5", "edit h 6 5", "chart h --from 6 --to 5"))
+    expect result.exit_code == 2 and result.stderr.contains("has to be above")
   })
 }

@@ -2,6 +2,7 @@
 import io
 import system
 import unix { Terminal }
+import ./charts
 import ./holes { SaveIsBusy }
 import ./listings
 import ./log_format { Damaged }
@@ -63,6 +64,12 @@ fn answer(edit session: Session, line: [u8]) -> Bool {
     :show => {
       inside = session.draft.log.entries.filter(entry => entry.stretch.overlaps(held))
       io.write_stdout(listings.entries(inside))
+    }
+    :chart(window) => {
+      session.catch_up()
+      cards = roster.active(session.hole)
+      (from, to) = (window?.top else 0, window?.bottom)
+      io.write_stdout(charts.draw(session.draft.log, cards, from, to, charts.usual_rows))
     }
     :who => io.write_stdout(listings.cards(roster.active(session.hole)))
     :save => {

@@ -8,6 +8,7 @@ pub type Request =
   | widen(Stretch)
   | narrow(Stretch)
   | show
+  | chart(Stretch?)
   | who
   | save
   | revert
@@ -27,6 +28,7 @@ pub const help = """
   widen FROM TO         add these depths to your claim, and any in between
   narrow FROM TO        give up all of your claim but these depths
   show                  list what's in your claim, with your edits
+  chart [FROM TO]       draw the hole, with your edits and everybody's claims
   who                   list who holds which depths
   save                  merge your edits into the log
   revert                drop your unsaved edits
@@ -76,6 +78,8 @@ pub fn parse(line: [u8]) -> Request? {
     ["widen", top, bottom] => :widen(stretch(top, bottom))
     ["narrow", top, bottom] => :narrow(stretch(top, bottom))
     ["show"] => :show
+    ["chart"] => :chart(none)
+    ["chart", top, bottom] => :chart(stretch(top, bottom))
     ["who"] => :who
     ["save"] => :save
     ["revert"] => :revert

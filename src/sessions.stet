@@ -134,4 +134,4 @@ pub fn Session.revert(edit self) {
   @catch_up()
 }
 
-fn Session.catch_up(edit self) { @draft.catch_up(@hole.read_log()) }
+pub fn Session.catch_up(edit self) { @draft.catch_up(@hole.read_log()) }
