@@ -1,0 +1,213 @@
+// Three sessions take random turns on a short core, beside a model that has a cell for each
+// centimeter. The model has no drafts to merge: all edits go in one live core, and a save copies
+// the cells that its session holds.
+import random
+import system { FakeDisk }
+import unix { Process }
+import ./depths { Depth, Meters, Stretch }
+import ./edits { Edit }
+import ./holes { Hole }
+import ./logs { Entry, Kind, Label }
+import ./sessions { Session }
+
+with Fs, Disk, FileInfo, FileControl = FakeDisk.new()
+with Process = unix.FakeProcess.new()
+
+const length = 16
+
+data Run { top: Int, bottom: Int, label: Label }
+data Cell { rock: Run? = none, sample: Run? = none }
+
+// There's one more cell than the core is long, for what lies beyond its last boundary.
+data Model {
+  live: List<Cell> = List.filled(length + 1, Cell {}),
+  saved: List<Cell> = List.filled(length + 1, Cell {}),
+  owners: List<Int?> = List.filled(length + 1, none),
+}
+
+fn Cell.get(self, kind: Kind) -> Run? {
+  if kind is :rock { @rock } else { @sample }
+}
+
+// What an edit takes away and puts in, and the boundaries that it moves or removes.
+data Plan { kind: Kind = :rock, out: List<Run> = [], put: List<Run> = [], moved: List<Int> = [] }
+
+fn Model.plan(self, action: Edit) -> Plan? {
+  match action {
+    :add(entry) => Plan { kind: entry.kind, put: [run_of(entry.stretch, entry.label)] }
+    :remove(kind, at) => {
+      run = try @live[at.units].get(kind)
+      Plan { kind, out: [run], moved: if kind is :rock { [run.top, run.bottom] } else { [] } }
+    }
+    :relabel(at, label) => {
+      run = try @live[at.units].rock
+      Plan { out: [run], put: [Run { ..run, label }] }
+    }
+    :split(at) => {
+      run = try @live[at.units].rock
+      Plan { out: [run], put: [Run { ..run, bottom: at.units }, Run { ..run, top: at.units }] }
+    }
+    :join(at, label) => {
+      (some(upper), some(lower)) = @sides(at.units) else return none
+      if label is none and upper.label != lower.label { return none }
+      joined = Run { top: upper.top, bottom: lower.bottom, label: label else upper.label }
+      Plan { out: [upper, lower], put: [joined], moved: [at.units] }
+    }
+    :move(at, to) => {
+      var plan = Plan { moved: if at == to { [] } else { [at.units] } }
+      (upper, lower) = @sides(at.units)
+      if upper is some(run) {
+        plan.out.push(run)
+        plan.put.push(Run { ..run, bottom: to.units })
+      }
+
+      if lower is some(run) {
+        plan.out.push(run)
+        plan.put.push(Run { ..run, top: to.units })
+      }
+
+      if plan.out.is_empty() { none } else { plan }
+    }
+    :resample(at, to) => {
+      run = try @live[at.units].sample
+      Plan { kind: :sample, out: [run], put: [run_of(to, run.label)] }
+    }
+  }
+}
+
+// The intervals that end and begin at a depth.
+fn Model.sides(self, at: Int) -> (Run?, Run?) {
+  rocks = @live.filter_map(cell => cell.rock)
+  (rocks.first_where(run => run.bottom == at), rocks.first_where(run => run.top == at))
+}
+
+// Returns false, and changes nothing, if the edit should be refused.
+fn Model.make(edit self, who: Int, action: Edit) -> Bool {
+  plan = @plan(action) else return false
+  var cells = copy @live, needed = List<Int>()
+  for run in plan.out { paint(edit cells, plan.kind, run, none) }
+  for run in plan.put {
+    if run.top >= run.bottom { return false }
+    if cells[run.top..run.bottom].any(cell => cell.get(plan.kind) is not none) { return false }
+    paint(edit cells, plan.kind, run, run)
+  }
+
+  for run in plan.out + plan.put {
+    needed.extend([run.top, run.bottom - 1])
+    for cell in @live[run.top..run.bottom] {
+      if cell.sample is some(sample) { needed.extend([sample.top, sample.bottom - 1]) }
+    }
+  }
+
+  for at in plan.moved {
+    for side in max(at - 1, 0)..=at {
+      needed.push(side)
+      if @live[side].rock is some(run) { needed.extend([run.top, run.bottom - 1]) }
+    }
+  }
+
+  if not @hold(who, needed) { return false }
+  @live = cells
+  true
+}
+
+fn paint(edit cells: List<Cell>, kind: Kind, run: Run, value: Run?) {
+  for edit cell in cells[run.top..run.bottom] {
+    if kind is :rock { cell.rock = value } else { cell.sample = value }
+  }
+}
+
+fn Model.cells_of(self, who: Int) -> List<Int> {
+  List.filled_by(length + 1, at => Int(at)).filter(at => @owners[at] == who)
+}
+
+// Claims these cells, and all that lie between them and the session's own.
+fn Model.hold(edit self, who: Int, cells: [Int]) -> Bool {
+  wanted = (@cells_of(who) + cells).sorted()
+  (first, last) = (wanted[0], wanted[wanted.size - 1])
+  if @owners[first..last + 1].any(owner => owner is not none and owner != who) { return false }
+  for at in first..=last { @owners[at] = who }
+  true
+}
+
+fn runs(cells: [Cell]) -> List<(Kind, Run)> {
+  var found = List<(Kind, Run)>()
+  for kind in Kind.all {
+    for run in cells.filter_map(cell => cell.get(kind)) { _ = found.push_unique((kind, run)) }
+  }
+
+  found
+}
+
+fn run_of(stretch: Stretch, label: Label) -> Run {
+  Run { top: stretch.top.units, bottom: stretch.bottom.units, label }
+}
+
+fn any_edit(edit rng: random.Rng, held: Stretch) -> Edit {
+  at = centimeters(min(held.top.units + rng.below(held.centimeters() + 1), length - 1))
+  stretch = short_stretch(edit rng, at.units)
+  label: Label = if rng.below(2) == 0 { "sand" } else { "shale" }
+  match rng.below(12) {
+    0..=2 => :add(Entry { kind: :rock, stretch, label })
+    3 => :add(Entry { kind: :sample, stretch, label })
+    4 => :remove(if rng.below(2) == 0 { :rock } else { :sample }, at)
+    5 => :relabel(at, label)
+    6 => :split(at)
+    7 => :join(at, if rng.below(2) == 0 { label } else { none })
+    8 => :resample(at, short_stretch(edit rng, max(at.units - rng.below(3), 0)))
+    else => :move(at, centimeters((at.units + rng.below(5) - 2).clamp(0, length)))
+  }
+}
+
+fn short_stretch(edit rng: random.Rng, top: Int) -> Stretch {
+  Stretch { top: centimeters(top), bottom: centimeters(min(top + 1 + rng.below(4), length)) }
+}
+
+fn centimeters(count: Int) -> Depth { Meters.units(count) }
+
+test "sessions agree with a model that has a cell for each centimeter" (seed: u64) {
+  hole = Hole { folder: "h" }
+  hole.set_up()
+  var rng = random.new(seed), model = Model {}, open: List<Session?> = [none, none, none]
+  for _ in 0..150 {
+    who = rng.below(3)
+    wanted = short_stretch(edit rng, rng.below(length))
+    ends = [wanted.top.units, wanted.bottom.units - 1]
+    if edit open[who] is some(session) {
+      match rng.below(10) {
+        0 => expect did_work(() => session.widen(wanted)) == model.hold(who, ends)
+        1 | 2 => {
+          session.save()
+          for at in model.cells_of(who) { model.saved[at] = model.live[at] }
+        }
+        else => {
+          action = any_edit(edit rng, session.held())
+          expect did_work(() => session.make(action)) == model.make(who, action)
+        }
+      }
+
+      held = model.cells_of(who)
+      expect session.held().top.units == held[0] and session.held().centimeters() == held.size
+    } else {
+      open[who] = Session.open(hole, "somebody", wanted) catch sessions.Blocked(_) { none }
+      expect (open[who] is not none) == model.hold(who, ends)
+    }
+
+    // Now and then a session dies, with whatever it hasn't saved.
+    if rng.below(8) == 0 {
+      open[who] = none
+      for at in model.cells_of(who) {
+        model.live[at] = model.saved[at]
+        model.owners[at] = none
+      }
+    }
+
+    expect hole.read_log().entries.map(entry => (entry.kind, run_of(entry.stretch, entry.label)))
+      == runs(model.saved)
+  }
+}
+
+fn did_work<E>(action: fn() fails E) -> Bool {
+  action() catch _ { return false }
+  true
+}
