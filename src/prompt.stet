@@ -23,10 +23,10 @@ pub fn report(ending: Ending, message: Str) -> Ending {
 }
 
 // A script stops at its first refusal unless `keep_going` is set, since the lines after that one
-// were written for a log that it had changed.
+// were written for a log that it had changed. Either way, its exit code is that refusal's.
 pub fn converse(edit session: Session, keep_going: Bool) -> Ending {
   is_typed = Terminal.is_terminal(:input)
-  var input = io.stdin()
+  var input = io.stdin(), first_refusal: Ending? = none
   say("holding {session.held()}")
   loop {
     if is_typed { io.write_stdout(prompt_for(session)) }
@@ -38,15 +38,22 @@ pub fn converse(edit session: Session, keep_going: Bool) -> Ending {
         else => report(:refused, "{e}")
       }
 
-      if is_typed or keep_going { continue }
-      return ending
+      if is_typed { continue }
+      if not keep_going { return ending }
+      first_refusal = first_refusal else ending
+      continue
     }
 
     if is_last { break }
   }
 
-  if session.draft.has_edits() { return report(:refused, "the unsaved edits were dropped") }
-  :done
+  last: Ending = if session.draft.has_edits() {
+    report(:refused, "the unsaved edits were dropped")
+  } else {
+    :done
+  }
+
+  first_refusal else last
 }
 
 fn prompt_for(session: Session) -> Text {

@@ -33,7 +33,7 @@ test "quit doesn't drop unsaved edits, but revert does" with scenarios {
     expect ask(ann, "relabel 5 grit\nshow") == "rock  0.00  10.00  grit"
     expect ask(ann, "quit") == "corelog: there are unsaved edits; save or revert them first"
     expect ask(ann, "revert\nshow\nquit") == "rock  0.00  10.00  sand"
-    expect ann.exit_code() == 0
+    expect ann.exit_code() == 1  // A line was refused, and this isn't a terminal.
   })
 }
 
@@ -54,11 +54,20 @@ test "a script that's refused, or doesn't save, changes nothing and fails" with 
   })
 }
 
+test "a script that keeps going saves the rest, and still fails" with scenarios {
+  with_hole(() => {
+    _bob = start_session("10 20 --as bob")
+    result = run_command("edit h 0 10 --keep-going", input: "move 10 12\nsplit 4\nsave\n")
+    expect result.exit_code == 3 and saved()[0] == "rock 0.00 4.00 sand"
+  })
+}
+
 test "at a terminal there's a prompt, and a refusal doesn't end the session" with scenarios {
   with_hole(() => {
     ann = start_command("edit h 0 10", has_terminal: true)
     expect ask(ann, "split 0").contains("there's already a boundary at 0.00")
     expect ask(ann, "split 4").contains("0.00-10.00 (unsaved)>")
+    expect ask(ann, "save\nquit").contains("saved") and ann.exit_code() == 0
   })
 }
 
