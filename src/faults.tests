@@ -1,0 +1,108 @@
+// Races, crashes and failing disks, with the real main on a simulated machine.
+import sim
+import tasks
+import server/scenarios {
+  check_all_or_nothing, check_concurrent, power_loss, read_file, remove_file, run_command,
+  set_disk_fault,
+}
+import ./scenes { ask, claims, first_log, saved, start_session, with_hole }
+
+table Script    | command: Str   | input: Str {
+  split_sand    | "edit h 0 10"  | "split 4\nsave\n"
+  relabel_shale | "edit h 10 20" | "relabel 15 mud\nsave\n"
+  move_down     | "edit h 0 10"  | "move 10 12\nsave\n"
+  fill_gap      | "edit h 30 40" | "add 30 40 clay\nsave\n"
+  sample_across | "edit h 15 20" | "sample 9 16 S1\nsave\n"
+}
+
+test "two sessions at once act as if one ran after the other" with scenarios {
+  (first, second) = (each(Script.all), each(Script.all))
+  with_hole(
+    () => check_concurrent(
+      first.command,
+      second.command,
+      reads: ["show h"],
+      busy: ["that needs", "stuck"],
+      first_input: first.input,
+      second_input: second.input,
+    )
+  )
+}
+
+test "a save is all or nothing, whatever fails" with scenarios {
+  with_hole(
+    () => check_all_or_nothing(
+      "edit h 0 10",
+      input: "relabel 5 grit\nrelabel 10 mud\nsave\n",
+      reads: ["show h", "who h"],
+      ignored_files: ["h/sessions/0"],
+    )
+  )
+}
+
+test "whatever fails, each save that was confirmed is kept" with scenarios {
+  with_hole(() => {
+    scripts = [("0 10", "5"), ("10 20", "15"), ("20 30", "25")]
+    results = simulate(() => tasks.map_index(3, at => {
+      (depths, inside) = scripts[at]
+      run_command("edit h {depths}", input: "relabel {inside} mud\nsave\n")
+    }))
+
+    power_loss()
+    lines = saved()
+    expect lines.size == 4 and claims() == []
+    for at, result in results {
+      if result.stdout.contains("saved") { expect lines[at].ends_with("mud") }
+    }
+  })
+}
+
+test "after a full disk, the edits can still be saved" with scenarios {
+  with_hole(() => {
+    ann = start_session("0 10")
+    expect ask(ann, "split 4") == ""
+    set_disk_fault(:full)
+    expect ask(ann, "save").starts_with("corelog: \"h/log.csv\"")
+    expect read_file("h/log.csv") == first_log
+
+    set_disk_fault(:ok)
+    expect ask(ann, "save") == "saved"
+    expect saved().size == 5
+  })
+}
+
+test "a session that's stopped at any point never keeps another waiting for long" with scenarios {
+  with_hole(() => {
+    operation = each(1..=80)
+    (ann, bob) = sim.pause_at_file_operation(
+      operation,
+      1h,
+      () => run_command("edit h 0 10", input: "move 10 12\nsave\n"),
+      _ => {
+        began = Clock.monotonic()
+        result = run_command("edit h 40 50", input: "split 45\nsave\n")
+        expect Clock.monotonic() - began < 11s
+        result
+      },
+    )
+
+    expect ann.exit_code == 0
+    if bob is some(result) {
+      is_refused = result.exit_code == 3 and result.stderr.contains("another save has been stuck")
+      expect result.exit_code == 0 or is_refused
+      expect saved().size == if is_refused { 4 } else { 5 }
+    }
+
+    if operation == 80 { expect bob is none }  // So no operation was left out.
+  })
+}
+
+test "a save doesn't start a new log if the old one has gone" with scenarios {
+  with_hole(() => {
+    ann = start_session("0 10")
+    expect ask(ann, "split 4") == ""
+    remove_file("h/log.csv")
+    expect ask(ann, "save") == "corelog: \"h/log.csv\": no such file or folder"
+    expect read_file("h/log.csv") is none
+  })
+}
