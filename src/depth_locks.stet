@@ -5,7 +5,7 @@ import io
 import system { Disk }
 import ./depths { Stretch }
 
-pub type DepthLock { file: io.File, pub readonly held: Stretch }
+pub type DepthLock { path: Path, file: io.File, pub readonly held: Stretch }
 
 // Somebody else holds some of `wanted`.
 pub data Taken { wanted: Stretch }
@@ -16,7 +16,13 @@ pub fn DepthLock.acquire(path: Path, wanted: Stretch) -> DepthLock {
   // A new file would have none of the other sessions' locks, so a missing one isn't made here.
   file = io.open_to_write(path, create: false)
   lock_bytes(file, wanted)
-  DepthLock { file, held: wanted }
+  DepthLock { path, file, held: wanted }
+}
+
+// The locks are on the open file. Once its name leads elsewhere, as after a restore from a backup,
+// they don't keep new sessions out.
+pub fn DepthLock.is_in_force(self) -> Bool {
+  io.stat(@path) is some(named) and named.is_same_file(@file.stat())
 }
 
 // Gets all of `wanted` or none of it, and never waits. So two sessions can't deadlock.

@@ -106,3 +106,21 @@ test "a save doesn't start a new log if the old one has gone" with scenarios {
     expect read_file("h/log.csv") is none
   })
 }
+
+test "a session whose lock file is replaced can save, but not edit or undo" with scenarios {
+  with_hole(() => {
+    ann = start_session("0 10")
+    bob = start_session("10 20")
+    expect ask(ann, "split 4") == "" and ask(bob, "split 14") == ""
+    remove_file("h/depths.lock")
+    expect run_command("edit h 0 10").exit_code == 2
+
+    expect run_command("init h").exit_code == 0
+    expect run_command("edit h 0 10", input: "relabel 5 grit\nsave\n").exit_code == 0
+    expect ask(bob, each("split 16", "widen 20 30")).contains("the lock file was removed")
+    expect ask(bob, "save") == "saved"
+    expect ask(ann, "save").contains("was changed in the saved log")
+    expect saved()[..3]
+      == ["rock 0.00 10.00 grit", "rock 10.00 14.00 shale", "rock 14.00 20.00 shale"]
+  })
+}

@@ -11,13 +11,14 @@ pub type Session { pub readonly hole: Hole, lock: DepthLock, seat: Seat, pub rea
   // Whatever a save would add or remove lies in the depths that are locked.
   claim @draft.stays_within(@lock.held)
 
-pub type Refusal = out_of_reach(held: Stretch) | not_held(held: Stretch) | unsaved
+pub type Refusal = out_of_reach(held: Stretch) | not_held(held: Stretch) | unsaved | lock_lost
 
 pub Refusal is Shown {
   fn text(self) -> Text {
     match self {
       :out_of_reach(held) => "that's outside your claim on {held}; widen it first"
       :not_held(held) => "a claim on {held} can only narrow to depths inside it"
+      :lock_lost => "the lock file was removed or replaced; save, and start a new session"
       :unsaved => "there are unsaved edits; save or revert them first"
     }
   }
@@ -64,6 +65,8 @@ pub fn Session.make(edit self, action: Edit) {
     }
   }
 
+  @require_lock()
+
   // Otherwise a mistyped depth would claim everything on the way to it.
   held = @lock.held
   if not action.touches(held) { fail Refusal.out_of_reach(held) }
@@ -96,6 +99,7 @@ fn Session.widen_to_make(edit self, action: Edit) {
 pub fn Session.widen(edit self, more: Stretch) {
   claim @lock.held == if fails { old @lock.held } else { (old @lock.held).widened(more) }
 
+  @require_lock()
   held = @lock.held
   {
     @grow_to(held.widened(more))
@@ -111,6 +115,11 @@ pub fn Session.narrow(edit self, kept: Stretch) {
   if @draft.has_edits() { fail Refusal.unsaved }
   if not @lock.held.covers(kept) { fail Refusal.not_held(@lock.held) }
   @shrink_to(kept)
+}
+
+// A save doesn't need this, since its merge refuses to overwrite what it hasn't seen.
+fn Session.require_lock(self) {
+  if not @lock.is_in_force() { fail Refusal.lock_lost }
 }
 
 fn Session.grow_to(edit self, wider: Stretch) {
