@@ -1,0 +1,121 @@
+#!/usr/bin/env python3
+"""Runs the built program, $PROGRAM, as real processes against the kernel's real locks."""
+import fcntl
+import os
+import signal
+import subprocess
+from concurrent.futures import ThreadPoolExecutor
+
+PROGRAM = os.environ["PROGRAM"]
+
+
+def run(*arguments, script=""):
+    return subprocess.run(
+        [PROGRAM, *map(str, arguments)], input=script, capture_output=True, text=True, timeout=60
+    )
+
+
+def output(*arguments, script=""):
+    result = run(*arguments, script=script)
+    assert result.returncode == 0, result
+    return result.stdout
+
+
+def new_hole(hole, count):
+    """Makes a hole with `count` intervals of 10 m."""
+    output("init", hole)
+    script = "".join(f"add {10 * n} {10 * n + 10} sand\n" for n in range(count))
+    output("edit", hole, 0, 10 * count, script=script + "save\n")
+
+
+def saved(hole):
+    rows = [line.split() for line in output("show", hole).splitlines()]
+    return [(float(top), float(bottom), label) for _, top, bottom, label in rows]
+
+
+class Session:
+    def __init__(self, hole, top, bottom, name):
+        self.process = subprocess.Popen(
+            [PROGRAM, "edit", hole, str(top), str(bottom), "--as", name, "--keep-going"],
+            stdin=subprocess.PIPE, stdout=subprocess.PIPE, stderr=subprocess.STDOUT,
+            text=True, bufsize=1,
+        )
+        assert self.answer() == f"holding {top:.2f}-{bottom:.2f}"
+
+    def send(self, line):
+        self.process.stdin.write(line + "\n")
+
+    def answer(self):
+        return self.process.stdout.readline().rstrip()
+
+    def kill(self):
+        self.process.kill()
+        self.process.wait()
+
+
+def can_lock(hole, byte):
+    with open(f"{hole}/depths.lock", "r+b") as file:
+        try:
+            fcntl.lockf(file, fcntl.LOCK_EX | fcntl.LOCK_NB, 1, byte)
+        except BlockingIOError:
+            return False
+        return True
+
+
+def a_centimeter_is_a_byte():
+    new_hole("bytes", 3)
+    ann = Session("bytes", 10, 20, "ann")
+
+    # This opens and closes the lock file again, which would drop a classic POSIX lock.
+    ann.send("who")
+    assert "ann" in ann.answer()
+    assert [can_lock("bytes", at) for at in (999, 1000, 1999, 2000)] == [True, False, False, True]
+
+    ann.kill()
+    assert can_lock("bytes", 1000) and output("who", "bytes") == "nothing is claimed\n"
+
+
+def another_programs_lock_is_respected():
+    new_hole("foreign", 2)
+    with open("foreign/depths.lock", "r+b") as file:
+        fcntl.lockf(file, fcntl.LOCK_EX, 1, 1999)
+        result = run("edit", "foreign", 0, 10, script="move 10 12\nsave\n")
+    assert result.returncode == 3 and "somebody else holds" in result.stderr, result
+
+
+def of_two_that_race_for_a_gap_one_wins():
+    output("init", "race")
+    for _ in range(50):
+        both = [Session("race", 0, 10, "ann"), Session("race", 20, 30, "bob")]
+        for session in both:
+            session.send("widen 10 20")
+        answers = sorted(session.answer().split()[0] for session in both)
+        assert answers == ["corelog:", "holding"], answers
+        for session in both:
+            session.kill()
+
+
+def a_crowd_loses_nothing():
+    """Each of 12 people moves the boundary below their interval, and then relabels it."""
+    count = 12
+    new_hole("crowd", count + 1)
+
+    def work(n):
+        for script in (f"move {10 * n + 10} {10 * n + 11}", f"relabel {10 * n + 5} rock{n}"):
+            while True:
+                result = run("edit", "crowd", 10 * n + 5, 10 * n + 10, script=f"{script}\nsave\n")
+                if result.returncode == 0:
+                    break
+                assert result.returncode == 3, result
+
+    with ThreadPoolExecutor(count) as pool:
+        list(pool.map(work, range(count)))
+    expected = [(10 * n + 1 if n else 0, 10 * n + 11, f"rock{n}") for n in range(count)]
+    assert saved("crowd") == expected + [(10 * count + 1, 10 * count + 10, "sand")]
+
+
+signal.alarm(120)  # If anything waits forever, this fails the test.
+a_centimeter_is_a_byte()
+another_programs_lock_is_respected()
+of_two_that_race_for_a_gap_one_wins()
+a_crowd_loses_nothing()
