@@ -57,6 +57,9 @@ pub fn Session.held(self) -> Stretch { @lock.held }
 
 // Makes the edit, and widens the claim first if it has to.
 pub fn Session.make(edit self, action: Edit) {
+  // It never sleeps to try a lock again.
+  claim never uses Timer
+
   // A refusal leaves the claim as it was, and edits nothing.
   claim if fails { @lock.held == old @lock.held }
   claim if fails {
@@ -97,6 +100,7 @@ fn Session.widen_to_make(edit self, action: Edit) {
 }
 
 pub fn Session.widen(edit self, more: Stretch) {
+  claim never uses Timer
   claim @lock.held == if fails { old @lock.held } else { (old @lock.held).widened(more) }
 
   @require_lock()
