@@ -141,6 +141,10 @@ pub fn Draft.catch_up(edit self, current: CoreLog) {
     if @has_edited(entry) { (old self).has_edited(entry) }
   }
 
+  claim every entry: Entry {
+    if (old self).has_edited(entry) { @log.entries.has(entry) == (old @log).entries.has(entry) }
+  }
+
   if current == @base { return }
   @log = @merged_into(current)
   @base = current
