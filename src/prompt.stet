@@ -26,11 +26,10 @@ pub fn report(ending: Ending, message: Str) -> Ending {
 // were written for a log that it had changed. Either way, its exit code is that refusal's.
 pub fn converse(edit session: Session, keep_going: Bool) -> Ending {
   is_typed = Terminal.is_terminal(:input)
-  var input = io.stdin(), first_refusal: Ending? = none
+  var first_refusal: Ending? = none
   say("holding {session.held()}")
   loop {
-    if is_typed { io.write_stdout(prompt_for(session)) }
-    line = input.read_line() else break
+    line = (if is_typed { read_typed_line(session) } else { read_line() }) else break
     is_last = answer(edit session, line) catch e {
       ending = match e {
         io.Error(_) | Damaged(_) => report(:file_trouble, "{e}")
@@ -56,8 +55,25 @@ pub fn converse(edit session: Session, keep_going: Bool) -> Ending {
   first_refusal else last
 }
 
-fn prompt_for(session: Session) -> Text {
-  "{session.held()}{if session.draft.has_edits() { " (unsaved)" } else { "" }}> "
+// An `io.Reader` wouldn't do, since a terminal can be read again after Ctrl-D.
+fn read_line() -> List<u8>? { io.read_stdin_line(system.no_limit) }
+
+// It takes two Ctrl-Ds in a row to drop unsaved edits.
+fn read_typed_line(session: Session) -> List<u8>? {
+  has_edits = session.draft.has_edits()
+  line = ask("{session.held()}{if has_edits { " (unsaved)" } else { "" }}> ")
+  if line is none and has_edits {
+    ask("type save, or Ctrl-D again to drop your edits> ")
+  } else {
+    line
+  }
+}
+
+fn ask(prompt: Str) -> List<u8>? {
+  io.write_stdout(prompt)
+  line = read_line()
+  if line is none { say("") }
+  line
 }
 
 // Returns true if the session is over.

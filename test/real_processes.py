@@ -1,7 +1,8 @@
 #!/usr/bin/env python3
-"""Runs the built program, $PROGRAM, as real processes against the kernel's real locks."""
+"""Runs the built program, $PROGRAM, as real processes, with real locks and a real terminal."""
 import fcntl
 import os
+import pty
 import signal
 import subprocess
 from concurrent.futures import ThreadPoolExecutor
@@ -114,8 +115,18 @@ def a_crowd_loses_nothing():
     assert saved("crowd") == expected + [(10 * count + 1, 10 * count + 10, "sand")]
 
 
+def one_ctrl_d_drops_no_edits():
+    for hole, keys, code, count in (("once", b"\x04save\n\x04", 0, 2), ("twice", b"\x04\x04", 1, 1)):
+        new_hole(hole, 1)
+        keyboard, terminal = pty.openpty()
+        os.write(keyboard, b"split 4\n" + keys)
+        result = subprocess.run([PROGRAM, "edit", hole, "0", "10"], stdin=terminal, capture_output=True)
+        assert result.returncode == code and len(saved(hole)) == count, result
+
+
 signal.alarm(120)  # If anything waits forever, this fails the test.
 a_centimeter_is_a_byte()
 another_programs_lock_is_respected()
 of_two_that_race_for_a_gap_one_wins()
 a_crowd_loses_nothing()
+one_ctrl_d_drops_no_edits()
