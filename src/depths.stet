@@ -29,8 +29,6 @@ pub fn Stretch.has(self, depth: Depth) -> Bool { @top <= depth < @bottom }
 pub fn Stretch.overlaps(self, other: Stretch) -> Bool {
   claim result == any depth: Depth { @has(depth) and other.has(depth) }
 
-  spec first = max(@top, other.top)
-  prove if @top < other.bottom and other.top < @bottom { @has(first) and other.has(first) }
   @top < other.bottom and other.top < @bottom
 }
 
@@ -39,8 +37,6 @@ pub fn Stretch.covers(self, other: Stretch) -> Bool {
     if other.has(depth) { @has(depth) }
   }
 
-  spec last = other.bottom - 0.01
-  prove other.has(other.top) and other.has(last)
   @top <= other.top and other.bottom <= @bottom
 }
 

@@ -116,10 +116,8 @@ pub fn Draft.merged_into(self, current: CoreLog) -> CoreLog {
 
   if removed.first_where(entry => not current.has(entry)) is some(entry) { fail Conflict { entry } }
 
-  prove every j in 0..added.size {
-    every i in 0..j { not added[i].clashes_with(added[j]) }
-  }
-
+  // An addition is clear of the draft's other entries, and so of whatever it would meet in
+  // `current`.
   prove every mine in added {
     every other in @log.entries { other == mine or not other.clashes_with(mine) }
   }
