@@ -14,3 +14,19 @@
 5. A sampled stretch changes only when I hold the whole sample.
 6. If I need depths that somebody else holds, I'm told so at once, and I keep my claim and my edits. Nobody waits forever.
 7. A crash leaves the log as it was before a save or after it, and frees the depths that were held.
+
+## Other rules
+- A stretch includes its top and not its bottom. A boundary's depth picks the interval below it.
+- A depth finer than a centimeter is refused, and never rounded. The deepest is 10^15 m, to fit a file's offsets.
+- A session's claim is one unbroken stretch, and needn't begin or end at a boundary.
+- An edit has to name a depth in the claim or at one of its ends, so that a typo doesn't claim the hole.
+- Moving or removing a boundary beside a gap needs the gap's first centimeter, since its holder may have an unsaved interval there.
+- `join` of two different rocks needs the name of the rock that they become, and never bridges a gap.
+- Samples can't overlap each other, but may lie across boundaries and gaps.
+- `narrow` and `quit` are refused while there are unsaved edits. The end of input drops them, though a terminal asks for a second Ctrl-D. Ctrl-C, a hangup or a kill drops them at once.
+- A save waits at most 10 s for another save. If it's refused or the disk fails, the session keeps its edits, and it's safe to save again.
+- If log.csv is changed by hand under an unsaved edit, that session can't edit or save until it's changed back, or the session reverts. Changes elsewhere are merged.
+- A log.csv with any other columns is refused, since a save would drop them.
+- If depths.lock is removed or replaced, open sessions can save but not edit. `init` makes a new one.
+- A hole has no total depth. The chart ends at the deepest depth that's logged or claimed, and gives everything at least one row, so it may be taller than `--rows`.
+- A lock that another program takes on depths.lock keeps sessions out, but has no name, so it isn't in `who` or the chart.
