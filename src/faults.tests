@@ -16,6 +16,7 @@ table Script    | command: Str   | input: Str {
 }
 
 test "two sessions at once act as if one ran after the other" with scenarios {
+  set_time_limit(120s)
   (first, second) = (each(Script.all), each(Script.all))
   with_hole(
     () => check_concurrent(
