@@ -26,6 +26,8 @@ pub fn Stretch.centimeters(self) -> Int { @bottom.units - @top.units }
 
 pub fn Stretch.has(self, depth: Depth) -> Bool { @top <= depth < @bottom }
 
+pub spec fn Stretch.has_end_at(self, depth: Depth) -> Bool { @top == depth or @bottom == depth }
+
 pub fn Stretch.overlaps(self, other: Stretch) -> Bool {
   claim result == any depth: Depth { @has(depth) and other.has(depth) }
 

@@ -31,6 +31,7 @@ pub type Outcome = applied | needs(Stretch)
 // Makes the edit if `held` is enough for it, and otherwise says how wide the claim has to be.
 pub fn Draft.apply(edit self, action: Edit, held: Stretch) -> Outcome {
   claim @base == old @base
+  claim if succeeds and result is :applied { action.turns(old @log, @log) }
   claim if fails or result is :needs(_) { @log == old @log }
   claim if succeeds and result is :needs(wider) { wider.covers(held) and wider != held }
 

@@ -46,8 +46,50 @@ pub fn Edit.touches(self, stretch: Stretch) -> Bool {
   }
 }
 
+// What should be logged at a depth once the edit is made. Only the depths that it names differ.
+spec fn Edit.label_after(self, log: CoreLog, kind: Kind, depth: Depth) -> Label? {
+  here = log.entry_at(kind, depth)?.stretch
+  match self {
+    :add(entry) if kind == entry.kind and entry.stretch.has(depth) => entry.label
+    :remove(removed, at) if kind == removed and here is some(whole) and whole.has(at) => none
+    :relabel(at, label) if kind is :rock and here is some(whole) and whole.has(at) => label
+    :join(at, some(label)) if kind is :rock and here is some(half) and half.has_end_at(at) => label
+    :move(at, to) if kind is :rock and to <= depth < at => log.label_at(:rock, at)
+    :move(at, to) if kind is :rock and at <= depth < to => rock_above(log, at)
+    :resample(at, to) if kind is :sample and to.has(depth) => log.label_at(:sample, at)
+    :resample(at, _) if kind is :sample and here is some(whole) and whole.has(at) => none
+    else => log.label_at(kind, depth)
+  }
+}
+
+spec fn rock_above(log: CoreLog, at: Depth) -> Label? {
+  if at > 0 { log.label_at(:rock, at - 0.01) } else { none }
+}
+
+// Whether rock should begin or end at a depth once a boundary is made, removed or moved.
+spec fn Edit.has_boundary_after(self, log: CoreLog, depth: Depth) -> Bool {
+  match self {
+    :split(at) => depth == at or log.has_boundary(depth)
+    :join(at, _) => depth != at and log.has_boundary(depth)
+    :move(at, to) => depth == to or (depth != at and log.has_boundary(depth))
+    else => log.has_boundary(depth)
+  }
+}
+
+// Whether `edited` is `log` with this edit made, and nothing else changed.
+pub spec fn Edit.turns(self, log: CoreLog, edited: CoreLog) -> Bool {
+  every depth: Depth {
+    edited.label_at(:rock, depth) == @label_after(log, :rock, depth)
+      and edited.label_at(:sample, depth) == @label_after(log, :sample, depth)
+      and (self is :add(_) | :remove(_, _)
+        or edited.has_boundary(depth) == @has_boundary_after(log, depth))
+  }
+}
+
 // Works out what the edit would remove and add. `CoreLog.after` checks that the additions fit.
 pub fn Edit.change_to(self, log: CoreLog) -> Change {
+  claim if succeeds and log.after(result) returns edited { @turns(log, edited) } by { cases self }
+
   match self {
     :add(entry) => Change { added: [entry] }
     :remove(kind, at) => Change { removed: [find(log, kind, at)] }

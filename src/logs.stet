@@ -94,6 +94,16 @@ pub fn CoreLog.entry_at(self, kind: Kind, depth: Depth) -> Entry? {
   if entry.kind == kind and entry.stretch.has(depth) { entry } else { none }
 }
 
+// The rock type or the sample's tag at a depth, or none in a gap.
+pub spec fn CoreLog.label_at(self, kind: Kind, depth: Depth) -> Label? {
+  @entry_at(kind, depth)?.label
+}
+
+// Whether a rock interval begins or ends at a depth.
+pub spec fn CoreLog.has_boundary(self, depth: Depth) -> Bool {
+  any entry in @entries { entry.kind is :rock and entry.stretch.has_end_at(depth) }
+}
+
 // Entries are never altered in place. An edit removes some, and adds others.
 pub data Change { removed: List<Entry> = [], added: List<Entry> = [] }
 
