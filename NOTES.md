@@ -25,8 +25,8 @@
 - Samples can't overlap each other, but may lie across boundaries and gaps.
 - `narrow` and `quit` are refused while there are unsaved edits. The end of input drops them, though a terminal asks for a second Ctrl-D. Ctrl-C, a hangup or a kill drops them at once.
 - A save waits at most 10 s for another save. If it's refused or the disk fails, the session keeps its edits, and it's safe to save again.
-- If log.csv is changed by hand under an unsaved edit, that session can't edit or save until it's changed back, or the session reverts. Changes elsewhere are merged.
+- If log.csv is changed by hand under an unsaved edit, that session can't edit or save until it's changed back, or the session reverts. That means a change to an entry that the edit replaces, or a new entry that overlaps one of its own kind in the edit, or a new sample over edited rock, or a new interval against a boundary that it moves. Other changes are merged.
 - A log.csv with any other columns is refused, since a save would drop them.
-- If depths.lock is removed or replaced, open sessions can save but not edit. `init` makes a new one.
+- If depths.lock is removed or replaced, open sessions can save but not edit. `init` makes a new one. What later sessions save then counts as a change by hand.
 - A hole has no total depth. The chart ends at the deepest depth that's logged or claimed, and gives everything at least one row, so it may be taller than `--rows`.
 - A lock that another program takes on depths.lock keeps sessions out, but has no name, so it isn't in `who` or the chart.

@@ -86,6 +86,12 @@ spec fn is_apart(draft: Draft, current: CoreLog) -> Bool {
   }
 }
 
+spec fn disturbs_nothing_new(draft: Draft, current: CoreLog) -> Bool {
+  every entry in current.entries {
+    draft.base.entries.has(entry) or not territory.is_disturbed(entry, draft.base, draft.log)
+  }
+}
+
 // Returns `current` with this draft's edits in it.
 pub fn Draft.merged_into(self, current: CoreLog) -> CoreLog {
   claim if succeeds {
@@ -104,8 +110,8 @@ pub fn Draft.merged_into(self, current: CoreLog) -> CoreLog {
     }
   }
 
-  // Work at different depths always merges.
-  claim if is_apart(self, current) { succeeds }
+  // Work at different depths always merges, unless it's up against a boundary that has moved.
+  claim if is_apart(self, current) and disturbs_nothing_new(self, current) { succeeds }
 
   removed = @base.entries.filter(entry => not @log.has(entry))
   added = @log.entries.filter(entry => not @base.has(entry))
@@ -117,19 +123,22 @@ pub fn Draft.merged_into(self, current: CoreLog) -> CoreLog {
 
   if removed.first_where(entry => not current.has(entry)) is some(entry) { fail Conflict { entry } }
 
+  // A sample or a neighbor that came after the edit was made may reach beyond the claim.
+  change = Change { removed, added }
+  if territory.newcomer(@base, @log, change, current) is some(entry) { fail Conflict { entry } }
+
   // An addition is clear of the draft's other entries, and so of whatever it would meet in
   // `current`.
-  prove every mine in added {
+  prove every mine in change.added {
     every other in @log.entries { other == mine or not other.clashes_with(mine) }
   }
 
   prove if is_apart(self, current) {
-    every mine in added {
-      every other in current.entries { removed.has(other) or not other.clashes_with(mine) }
+    every mine in change.added {
+      every other in current.entries { change.removed.has(other) or not other.clashes_with(mine) }
     }
   }
 
-  change = Change { removed, added }
   prove if is_apart(self, current) { change.fits(current) }
   current.after(change) catch overlap { fail Conflict { entry: overlap.other } }
 }

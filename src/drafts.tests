@@ -52,3 +52,21 @@ test "nor is one that was added by hand" {
     entry: rock(29, 31, "tuff"),
   }
 }
+
+test "rock isn't changed inside a sample that has appeared since the edit" {
+  ann = draft_with(:relabel(5, "grit"), stretch(0, 10))
+  expect ann.merged_into(log_of([sand, shale, sample(9.99, 11, "S1")])) fails Conflict {
+    entry: sample(9.99, 11, "S1"),
+  }
+
+  expect ann.merged_into(log_of([sand, shale, sample(10, 11, "S1")])) succeeds
+}
+
+test "a boundary isn't moved once an interval has appeared on its other side" {
+  ann = draft_with(:move(20, 19), stretch(10, 20.01))
+  expect ann.merged_into(log_of([sand, shale, rock(20, 30, "clay")])) fails Conflict {
+    entry: rock(20, 30, "clay"),
+  }
+
+  expect ann.merged_into(log_of([sand, shale, rock(20.01, 30, "clay")])) succeeds
+}

@@ -125,3 +125,22 @@ test "a session whose lock file is replaced can save, but not edit or undo" with
       == ["rock 0.00 10.00 grit", "rock 10.00 14.00 shale", "rock 14.00 20.00 shale"]
   })
 }
+
+test "nor can it save into a sample, or move a contact, that was logged meanwhile" with scenarios {
+  with_hole(() => {
+    (mine, theirs, entry) = each(
+      ("relabel 25 tuff", "sample 29 31 S1", "sample 29.00-31.00 S1"),
+      ("move 30 29", "add 30 40 clay", "rock 30.00-40.00 clay"),
+    )
+
+    ann = start_session("20 31")
+    expect ask(ann, mine) == ""
+    remove_file("h/depths.lock")
+    expect run_command("init h").exit_code == 0
+    expect run_command("edit h 29 40", input: "{theirs}\nsave\n").exit_code == 0
+
+    expect ask(ann, "save")
+      == "corelog: {entry} was changed in the saved log while it was being edited here"
+    expect saved()[2] == "rock 20.00 30.00 basalt"
+  })
+}

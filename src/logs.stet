@@ -104,8 +104,26 @@ pub spec fn CoreLog.has_boundary(self, depth: Depth) -> Bool {
   any entry in @entries { entry.kind is :rock and entry.stretch.has_end_at(depth) }
 }
 
+// Whether an interval begins at this depth, and none does in `edited`.
+pub spec fn CoreLog.loses_top(self, edited: CoreLog, depth: Depth) -> Bool {
+  (any entry in @entries { entry.kind is :rock and entry.stretch.top == depth })
+    and not any entry in edited.entries { entry.kind is :rock and entry.stretch.top == depth }
+}
+
+pub spec fn CoreLog.loses_bottom(self, edited: CoreLog, depth: Depth) -> Bool {
+  (any entry in @entries { entry.kind is :rock and entry.stretch.bottom == depth })
+    and not any entry in edited.entries { entry.kind is :rock and entry.stretch.bottom == depth }
+}
+
 // Entries are never altered in place. An edit removes some, and adds others.
 pub data Change { removed: List<Entry> = [], added: List<Entry> = [] }
+
+pub spec fn Change.is_difference(self, log: CoreLog, edited: CoreLog) -> Bool {
+  every entry: Entry {
+    @removed.has(entry) == (log.entries.has(entry) and not edited.entries.has(entry))
+      and @added.has(entry) == (edited.entries.has(entry) and not log.entries.has(entry))
+  }
+}
 
 // Nothing that's added clashes with what's kept, or with another addition.
 pub spec fn Change.fits(self, log: CoreLog) -> Bool {

@@ -21,6 +21,35 @@ pub fn needed(log: CoreLog, change: Change, held: Stretch) -> Stretch {
   wanted
 }
 
+// Whether going from `log` to `edited` changes something inside this sample, or takes away a
+// boundary that this interval would share.
+pub spec fn is_disturbed(entry: Entry, log: CoreLog, edited: CoreLog) -> Bool {
+  match entry.kind {
+    :sample => any other: Entry {
+      log.entries.has(other) != edited.entries.has(other) and other.stretch.overlaps(entry.stretch)
+    }
+    :rock =>
+      log.loses_bottom(edited, entry.stretch.top) or log.loses_top(edited, entry.stretch.bottom)
+  }
+}
+
+// An entry that's new in `current`, and would have had to be held to make the change to `log`.
+pub fn newcomer(log: CoreLog, edited: CoreLog, change: Change, current: CoreLog) -> Entry? {
+  proved require change.is_difference(log, edited)
+
+  claim (result is none) == every entry in current.entries {
+    log.entries.has(entry) or not is_disturbed(entry, log, edited)
+  }
+
+  prove every entry: Entry {
+    is_affected(entry, change) == is_disturbed(entry, log, edited)
+  } by {
+    cases entry.kind
+  }
+
+  current.entries.first_where(entry => not log.has(entry) and is_affected(entry, change))
+}
+
 // A sample is affected by any change to the rock inside it, and an interval by the loss of a
 // boundary that it shares.
 fn is_affected(entry: Entry, change: Change) -> Bool {
