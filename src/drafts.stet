@@ -35,6 +35,8 @@ pub fn Draft.apply(edit self, action: Edit, held: Stretch) -> Outcome {
   claim if fails or result is :needs(_) { @log == old @log }
   claim if succeeds and result is :needs(wider) { wider.covers(held) and wider != held }
 
+  claim territory.permits(held, old @log, @log)
+
   // Nothing outside the claim changes.
   claim every entry: Entry {
     if @log.entries.has(entry) != (old @log).entries.has(entry) { held.covers(entry.stretch) }
@@ -56,6 +58,15 @@ pub fn Draft.apply(edit self, action: Edit, held: Stretch) -> Outcome {
       if sample.kind is :sample and entry.stretch.overlaps(sample.stretch) {
         @log.entries.has(entry) == (old @log).entries.has(entry) or held.covers(sample.stretch)
       }
+    }
+  }
+
+  // An interval in depths that somebody else holds keeps its neighbors where they are, even if it's
+  // unsaved, and so isn't in this log.
+  claim every theirs: Stretch {
+    if not theirs.overlaps(held) {
+      not (old @log).loses_bottom(@log, theirs.top)
+        and not (old @log).loses_top(@log, theirs.bottom)
     }
   }
 

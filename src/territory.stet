@@ -2,6 +2,27 @@
 import ./depths { Depth, Stretch, deepest }
 import ./logs { Change, CoreLog, Entry }
 
+// Whether holding these depths is enough to turn `log` into `edited`, by rules 3, 4 and 5 of
+// NOTES.md.
+pub spec fn permits(held: Stretch, log: CoreLog, edited: CoreLog) -> Bool {
+  (every entry: Entry {
+    if log.entries.has(entry) != edited.entries.has(entry) { held.covers(entry.stretch) }
+  })
+    and (every entry in log.entries {
+      if is_disturbed(entry, log, edited) { held.covers(entry.stretch) }
+    })
+    and (every depth: Depth {
+      if log.loses_top(edited, depth) or log.loses_bottom(edited, depth) { surrounds(held, depth) }
+    })
+}
+
+// Whether the centimeters on both sides of a depth are held, where there are any.
+pub spec fn surrounds(held: Stretch, depth: Depth) -> Bool {
+  (held.top < depth or held.top == 0)
+    and (depth < held.bottom or held.bottom == deepest)
+    and held.top <= depth <= held.bottom
+}
+
 // Returns `held`, widened to take in all that the change needs.
 pub fn needed(log: CoreLog, change: Change, held: Stretch) -> Stretch {
   claim result.covers(held)
@@ -9,6 +30,11 @@ pub fn needed(log: CoreLog, change: Change, held: Stretch) -> Stretch {
   claim every entry in change.added { result.covers(entry.stretch) }
   claim every entry in log.entries {
     if is_affected(entry, change) { result.covers(entry.stretch) }
+  }
+
+  // A boundary that goes needs both of its sides, even if one is a gap.
+  claim every depth: Depth {
+    if loses_top_at(change, depth) or loses_bottom_at(change, depth) { surrounds(result, depth) }
   }
 
   var wanted = held
