@@ -9,17 +9,20 @@ pub type Draft { pub readonly base: CoreLog, pub readonly log: CoreLog }
 
 pub fn Draft.of(take saved: CoreLog) -> Draft { Draft { base: copy saved, log: saved } }
 
-pub fn Draft.has_edits(self) -> Bool { @log != @base }
+pub fn Draft.has_edits(self) -> Bool {
+  claim every entry: Entry {
+    if @has_edited(entry) { result }
+  }
+
+  @log != @base
+}
 
 pub spec fn Draft.has_edited(self, entry: Entry) -> Bool {
   @log.entries.has(entry) != @base.entries.has(entry)
 }
 
-pub spec fn Draft.stays_within(self, held: Stretch) -> Bool {
-  every entry: Entry {
-    if @has_edited(entry) { held.covers(entry.stretch) }
-  }
-}
+// Whether these depths have all that the unsaved edits change, and all that they need besides.
+pub spec fn Draft.stays_within(self, held: Stretch) -> Bool { territory.permits(held, @base, @log) }
 
 spec fn has_contact(log: CoreLog, depth: Depth) -> Bool {
   (any entry in log.entries { entry.kind is :rock and entry.stretch.bottom == depth })
@@ -36,6 +39,9 @@ pub fn Draft.apply(edit self, action: Edit, held: Stretch) -> Outcome {
   claim if succeeds and result is :needs(wider) { wider.covers(held) and wider != held }
 
   claim territory.permits(held, old @log, @log)
+  claim if (old self).stays_within(held) { @stays_within(held) } by {
+    territory.edits_add_up(held, @base, old @log, @log)
+  }
 
   // Nothing outside the claim changes.
   claim every entry: Entry {
@@ -103,6 +109,12 @@ spec fn disturbs_nothing_new(draft: Draft, current: CoreLog) -> Bool {
   }
 }
 
+spec fn is_untouched(held: Stretch, log: CoreLog, current: CoreLog) -> Bool {
+  every entry: Entry {
+    if log.entries.has(entry) != current.entries.has(entry) { not entry.stretch.overlaps(held) }
+  }
+}
+
 // Returns `current` with this draft's edits in it.
 pub fn Draft.merged_into(self, current: CoreLog) -> CoreLog {
   claim if succeeds {
@@ -121,8 +133,18 @@ pub fn Draft.merged_into(self, current: CoreLog) -> CoreLog {
     }
   }
 
+  // A claim that was enough for the edits is enough for the merge, whatever `current` has.
+  claim if succeeds {
+    every held: Stretch {
+      if @stays_within(held) { territory.permits(held, current, result) }
+    }
+  }
+
   // Work at different depths always merges, unless it's up against a boundary that has moved.
   claim if is_apart(self, current) and disturbs_nothing_new(self, current) { succeeds }
+  claim every held: Stretch {
+    if @stays_within(held) and is_untouched(held, @base, current) { succeeds }
+  }
 
   removed = @base.entries.filter(entry => not @log.has(entry))
   added = @log.entries.filter(entry => not @base.has(entry))
@@ -151,7 +173,40 @@ pub fn Draft.merged_into(self, current: CoreLog) -> CoreLog {
   }
 
   prove if is_apart(self, current) { change.fits(current) }
-  current.after(change) catch overlap { fail Conflict { entry: overlap.other } }
+  merged = current.after(change) catch overlap { fail Conflict { entry: overlap.other } }
+  proof merge_needs_no_more(self, current, merged)
+  merged
+}
+
+// The same edits need no more in another log, as long as they disturb nothing that's new in it.
+proof fn merge_needs_no_more(draft: Draft, current: CoreLog, merged: CoreLog) {
+  require disturbs_nothing_new(draft, current),
+    every entry: Entry {
+      if draft.has_edited(entry) {
+        current.entries.has(entry) == draft.base.entries.has(entry)
+          and merged.entries.has(entry) == draft.log.entries.has(entry)
+      } else {
+        merged.entries.has(entry) == current.entries.has(entry)
+      }
+    }
+
+  claim every held: Stretch {
+    if draft.stays_within(held) { territory.permits(held, current, merged) }
+  }
+
+  prove every depth: Depth {
+    if current.loses_top(merged, depth) { draft.base.loses_top(draft.log, depth) }
+  }
+
+  prove every depth: Depth {
+    if current.loses_bottom(merged, depth) { draft.base.loses_bottom(draft.log, depth) }
+  }
+
+  prove every entry in current.entries {
+    if territory.is_disturbed(entry, current, merged) {
+      territory.is_disturbed(entry, draft.base, draft.log)
+    }
+  }
 }
 
 // Takes in what others have saved, and keeps the unsaved edits.
@@ -162,6 +217,10 @@ pub fn Draft.catch_up(edit self, current: CoreLog) {
 
   claim every entry: Entry {
     if (old self).has_edited(entry) { @log.entries.has(entry) == (old @log).entries.has(entry) }
+  }
+
+  claim every held: Stretch {
+    if (old self).stays_within(held) { @stays_within(held) }
   }
 
   if current == @base { return }

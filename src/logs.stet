@@ -136,6 +136,10 @@ pub spec fn Change.fits(self, log: CoreLog) -> Bool {
 pub fn CoreLog.after(self, change: Change) -> CoreLog {
   claim if change.fits(self) { succeeds }
   claim if succeeds {
+    every entry in change.added { change.removed.has(entry) or not @entries.has(entry) }
+  }
+
+  claim if succeeds {
     every entry: Entry {
       result.entries.has(entry)
         == (change.added.has(entry) or (@entries.has(entry) and not change.removed.has(entry)))
@@ -156,6 +160,10 @@ pub fn CoreLog.after(self, change: Change) -> CoreLog {
       log.entries.has(entry)
         == (change.added[..at].has(entry)
           or (@entries.has(entry) and not change.removed.has(entry)))
+    }
+
+    invariant every entry in change.added[..at] {
+      change.removed.has(entry) or not @entries.has(entry)
     }
 
     log.insert(added)

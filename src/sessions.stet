@@ -8,8 +8,14 @@ import ./logs { Entry, Label }
 import ./roster { Card, Seat }
 
 pub type Session { pub readonly hole: Hole, lock: DepthLock, seat: Seat, pub readonly draft: Draft }
-  // Whatever a save would add or remove lies in the depths that are locked.
+  // Whatever a save would add or remove lies in the depths that are locked. So do both sides of
+  // each boundary that it would move, and all of each sample that it would change.
   claim @draft.stays_within(@lock.held)
+
+  // While there are unsaved edits, no depth is given up.
+  claim every pub method {
+    if (old @draft).has_edits() { @lock.held.covers(old @lock.held) }
+  }
 
 pub type Refusal = out_of_reach(held: Stretch) | not_held(held: Stretch) | unsaved | lock_lost
 
@@ -84,6 +90,7 @@ pub fn Session.make(edit self, action: Edit) {
 // log is read again, and the edit is worked out afresh.
 fn Session.widen_to_make(edit self, action: Edit) {
   claim @lock.held.covers(old @lock.held)
+  claim if fails { @draft.stays_within(old @lock.held) }
   claim if fails {
     every entry: Entry {
       if @draft.has_edited(entry) { (old @draft).has_edited(entry) }
@@ -116,6 +123,9 @@ pub fn Session.widen(edit self, more: Stretch) {
 
 // An unsaved edit relies on all that was held when it was made, and not just on what it changed.
 pub fn Session.narrow(edit self, kept: Stretch) {
+  claim if (old @draft).has_edits() { fails Refusal.unsaved and @lock.held == old @lock.held }
+  claim if succeeds { @lock.held == kept }
+
   if @draft.has_edits() { fail Refusal.unsaved }
   if not @lock.held.covers(kept) { fail Refusal.not_held(@lock.held) }
   @shrink_to(kept)

@@ -23,6 +23,13 @@ pub spec fn surrounds(held: Stretch, depth: Depth) -> Bool {
     and held.top <= depth <= held.bottom
 }
 
+// So no series of edits gets around the rules, as a split and then a removal might.
+pub proof fn edits_add_up(held: Stretch, first: CoreLog, second: CoreLog, third: CoreLog) {
+  claim if permits(held, first, second) and permits(held, second, third) {
+    permits(held, first, third)
+  }
+}
+
 // Returns `held`, widened to take in all that the change needs.
 pub fn needed(log: CoreLog, change: Change, held: Stretch) -> Stretch {
   claim result.covers(held)
