@@ -21,6 +21,19 @@ pub spec fn Draft.has_edited(self, entry: Entry) -> Bool {
   @log.entries.has(entry) != @base.entries.has(entry)
 }
 
+pub spec fn Draft.has_same_edits(self, other: Draft) -> Bool {
+  every entry: Entry {
+    @has_edited(entry) == other.has_edited(entry)
+      and (not @has_edited(entry) or @log.entries.has(entry) == other.log.entries.has(entry))
+  }
+}
+
+pub spec fn Draft.is_saved_in(self, saved: CoreLog) -> Bool {
+  every entry: Entry {
+    if @has_edited(entry) { saved.entries.has(entry) == @log.entries.has(entry) }
+  }
+}
+
 // Whether these depths have all that the unsaved edits change, and all that they need besides.
 pub spec fn Draft.stays_within(self, held: Stretch) -> Bool { territory.permits(held, @base, @log) }
 
@@ -133,6 +146,13 @@ pub fn Draft.merged_into(self, current: CoreLog) -> CoreLog {
     }
   }
 
+  // The edits are all new to `current`, or else it has all of them.
+  claim if succeeds {
+    @is_saved_in(current) or every entry: Entry {
+      if @has_edited(entry) { current.entries.has(entry) == @base.entries.has(entry) }
+    }
+  }
+
   // A claim that was enough for the edits is enough for the merge, whatever `current` has.
   claim if succeeds {
     every held: Stretch {
@@ -219,6 +239,8 @@ pub fn Draft.catch_up(edit self, current: CoreLog) {
     if (old self).has_edited(entry) { @log.entries.has(entry) == (old @log).entries.has(entry) }
   }
 
+  claim if succeeds { @base == current } else { self == old self }
+  claim @has_same_edits(old self) or (old self).is_saved_in(current)
   claim every held: Stretch {
     if (old self).stays_within(held) { @stays_within(held) }
   }

@@ -25,6 +25,12 @@ pub fn report(ending: Ending, message: Str) -> Ending {
 // A script stops at its first refusal unless `keep_going` is set, since the lines after that one
 // were written for a log that it had changed. Either way, its exit code is that refusal's.
 pub fn converse(edit session: Session, keep_going: Bool) -> Ending {
+  // Edits are only dropped, and depths only given up, when the latest line asks for that.
+  claim before Session.revert(_) { last requests.parse returned some(:revert) }
+  claim before Session.narrow(_, kept) {
+    last requests.parse returned some(:narrow(asked)) and asked == kept
+  }
+
   is_typed = Terminal.is_terminal(:input)
   var first_refusal: Ending? = none
   say("holding {session.held()}")

@@ -17,6 +17,14 @@ pub type Session { pub readonly hole: Hole, lock: DepthLock, seat: Seat, pub rea
     if (old @draft).has_edits() { @lock.held.covers(old @lock.held) }
   }
 
+// The unsaved edits are just those of `earlier`. The one way to lose them is to find them all in
+// the file, as after a save that reported a disk error but went through.
+spec fn keeps_edits(earlier: Draft, draft: Draft) -> Bool {
+  draft.has_same_edits(earlier)
+    or ((any Hole.read_log returned saved { earlier.is_saved_in(saved) })
+      and every entry: Entry { not draft.has_edited(entry) })
+}
+
 pub type Refusal = out_of_reach(held: Stretch) | not_held(held: Stretch) | unsaved | lock_lost
 
 pub Refusal is Shown {
@@ -66,13 +74,9 @@ pub fn Session.make(edit self, action: Edit) {
   // It never sleeps to try a lock again.
   claim never uses Timer
 
-  // A refusal leaves the claim as it was, and edits nothing.
+  // A refusal leaves the claim and the edits as they were.
   claim if fails { @lock.held == old @lock.held }
-  claim if fails {
-    every entry: Entry {
-      if @draft.has_edited(entry) { (old @draft).has_edited(entry) }
-    }
-  }
+  claim if fails { keeps_edits(old @draft, @draft) }
 
   @require_lock()
 
@@ -91,13 +95,11 @@ pub fn Session.make(edit self, action: Edit) {
 fn Session.widen_to_make(edit self, action: Edit) {
   claim @lock.held.covers(old @lock.held)
   claim if fails { @draft.stays_within(old @lock.held) }
-  claim if fails {
-    every entry: Entry {
-      if @draft.has_edited(entry) { (old @draft).has_edited(entry) }
-    }
-  }
+  claim if fails { keeps_edits(old @draft, @draft) }
 
   loop {
+    invariant keeps_edits(old @draft, @draft)
+
     @catch_up()
     match @draft.apply(action, @lock.held) {
       :applied => return
@@ -109,6 +111,7 @@ fn Session.widen_to_make(edit self, action: Edit) {
 pub fn Session.widen(edit self, more: Stretch) {
   claim never uses Timer
   claim @lock.held == if fails { old @lock.held } else { (old @lock.held).widened(more) }
+  claim keeps_edits(old @draft, @draft)
 
   @require_lock()
   held = @lock.held
@@ -125,6 +128,7 @@ pub fn Session.widen(edit self, more: Stretch) {
 pub fn Session.narrow(edit self, kept: Stretch) {
   claim if (old @draft).has_edits() { fails Refusal.unsaved and @lock.held == old @lock.held }
   claim if succeeds { @lock.held == kept }
+  claim @draft == old @draft
 
   if @draft.has_edits() { fail Refusal.unsaved }
   if not @lock.held.covers(kept) { fail Refusal.not_held(@lock.held) }
@@ -150,11 +154,20 @@ fn Session.shrink_to(edit self, kept: Stretch) {
   if @seat.card.held != kept { @seat.post(kept) }
 }
 
-pub fn Session.save(edit self) { @draft = Draft.of(@hole.save(@draft)) }
+pub fn Session.save(edit self) {
+  claim @lock.held == old @lock.held
+  claim if fails { @draft == old @draft }
+
+  @draft = Draft.of(@hole.save(@draft))
+}
 
 pub fn Session.revert(edit self) {
   @draft = Draft.of(@draft.base)
   @catch_up()
 }
 
-pub fn Session.catch_up(edit self) { @draft.catch_up(@hole.read_log()) }
+pub fn Session.catch_up(edit self) {
+  claim keeps_edits(old @draft, @draft)
+
+  @draft.catch_up(@hole.read_log())
+}
