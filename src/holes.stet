@@ -25,7 +25,15 @@ pub fn Hole.set_up(self) {
   _ = io.open_to_write(@lock_file())
 }
 
-pub fn Hole.read_log(self) -> CoreLog { log_format.decode(io.read(@log_file())) }
+pub fn Hole.read_log(self) -> CoreLog {
+  claim if succeeds {
+    any io.read(path, _) returned bytes {
+      path == @log_file() and result == log_format.decode(bytes)
+    }
+  }
+
+  log_format.decode(io.read(@log_file()))
+}
 
 // A save takes milliseconds, so a turn that lasts this long belongs to a process that's stopped.
 const save_patience = 10s

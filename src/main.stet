@@ -2,12 +2,16 @@ import cli
 import io
 import ./charts
 import ./depths { Depth, Stretch }
+import ./drafts { Draft }
 import ./holes { Hole }
 import ./listings
 import ./logs { Label }
 import ./prompt { Ending }
 import ./roster
 import ./sessions { Blocked, Session }
+
+// Every edit goes through the method that locks its depths and reads the log again.
+claim never uses Draft.apply except [Session.make]
 
 // Lets several geologists log different depths of one drill hole at the same time.
 // A hole is a folder, and depths are in meters, to the centimeter.

@@ -78,6 +78,21 @@ pub fn Session.make(edit self, action: Edit) {
   claim if fails { @lock.held == old @lock.held }
   claim if fails { keeps_edits(old @draft, @draft) }
 
+  // Otherwise the draft is as `Draft.apply` left it, given this edit and the session's real claim.
+  claim if succeeds {
+    any Draft.apply(draft, made, held) returned :applied {
+      draft == @draft and made == action and held == @lock.held
+    }
+  }
+
+  // An edit is worked out on the hole's log as it was read after the latest widening, and only once
+  // the lock file is known to be the one that others use.
+  claim before Draft.apply(draft, _, _) {
+    DepthLock.is_in_force returned true
+      and (last Hole.read_log(from) returned saved and from == old @hole and saved == draft.base)
+      and after depth_locks.lock_bytes(_, _) returned _ { Hole.read_log returned _ }
+  }
+
   @require_lock()
 
   // Otherwise a mistyped depth would claim everything on the way to it.
