@@ -137,6 +137,8 @@ pub fn Draft.merged_into(self, current: CoreLog) -> CoreLog {
     }
   }
 
+  claim if succeeds { @is_saved_in(result) }
+
   // What others added is still there, and what they removed doesn't come back.
   claim if succeeds {
     every entry: Entry {

@@ -14,6 +14,8 @@ pub fn Hole.cards_folder(self) -> Path { "{@folder}/sessions" }
 
 // Makes whatever is missing. A log that's already there is checked and kept.
 pub fn Hole.set_up(self) {
+  claim never uses files except [files.read, io.make_folders, io.save_new, io.open_to_write]
+
   io.make_folders(@cards_folder())
   if io.exists(@log_file()) {
     _ = @read_log()
@@ -49,8 +51,26 @@ pub SaveIsBusy is Shown {
 // Merges the draft into the log as it is now, and returns the result. Saves take turns, and each
 // replaces the file in one step.
 pub fn Hole.save(self, draft: Draft) -> CoreLog {
+  // The one write is an update of the log, and it has finished when this returns.
+  claim never uses files except [io.update]
+  claim io.update.calls.size == 1
+  claim before io.update(path, _, _, _) { path == @log_file() }
+  claim if succeeds { io.update returned _ }
+
+  // The file may be read again if it changes, and the result is the merge that was written.
+  claim if succeeds {
+    last log_format.decode returned found and result == draft.merged_into(found)
+  }
+
   var merged = CoreLog.new()
   io.update(@log_file(), wait: save_patience, saved => {
+    // What's written is the merge with the very bytes that it replaces.
+    claim if succeeds {
+      saved is some(found)
+        and merged == draft.merged_into(log_format.decode(found))
+        and result == log_format.encode(merged)
+    }
+
     bytes = saved else fail io.error(@log_file(), :missing)
     merged = draft.merged_into(log_format.decode(bytes))
     log_format.encode(merged)

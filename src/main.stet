@@ -1,5 +1,6 @@
 import cli
 import io
+import system { Disk }
 import ./charts
 import ./depths { Depth, Stretch }
 import ./drafts { Draft }
@@ -7,11 +8,24 @@ import ./holes { Hole }
 import ./listings
 import ./logs { Label }
 import ./prompt { Ending }
-import ./roster
+import ./roster { Seat }
 import ./sessions { Blocked, Session }
 
 // Every edit goes through the method that locks its depths and reads the log again.
 claim never uses Draft.apply except [Session.make]
+
+// Only a session's save replaces the log. The rest is for a new hole, the locks and the cards.
+claim never uses Hole.save except [Session.save]
+
+claim never uses files except [
+  files.read,
+  Hole.save,
+  Hole.set_up,
+  io.open_to_write,
+  Disk.lock,
+  Seat.occupy,
+  Seat.post,
+]
 
 // Lets several geologists log different depths of one drill hole at the same time.
 // A hole is a folder, and depths are in meters, to the centimeter.

@@ -84,6 +84,17 @@ fn ask(prompt: Str) -> List<u8>? {
 
 // Returns true if the session is over.
 fn answer(edit session: Session, line: [u8]) -> Bool {
+  // A line that isn't refused has been carried out, and "saved" is never said before it's true.
+  claim if succeeds and requests.parse(line) returns some(request) {
+    match request {
+      :change(action) => Session.make(_, action) returned _
+      :save => Session.save returned _
+      else => true
+    }
+  }
+
+  claim before say(said) { said != "saved" or Session.save returned _ }
+
   request = requests.parse(line) else return false
   held = session.held()
   match request {

@@ -4,8 +4,10 @@ import ./depths { Stretch }
 import ./drafts { Draft }
 import ./edits { Edit }
 import ./holes { Hole }
+import ./log_format
 import ./logs { Entry, Label }
 import ./roster { Card, Seat }
+import ./territory
 
 pub type Session { pub readonly hole: Hole, lock: DepthLock, seat: Seat, pub readonly draft: Draft }
   // Whatever a save would add or remove lies in the depths that are locked. So do both sides of
@@ -172,6 +174,20 @@ fn Session.shrink_to(edit self, kept: Stretch) {
 pub fn Session.save(edit self) {
   claim @lock.held == old @lock.held
   claim if fails { @draft == old @draft }
+
+  // The session goes on from the log that was written, which has all of its edits.
+  claim if succeeds {
+    last Hole.save(@hole, old @draft) returned written
+      and @draft.base == written
+      and @draft.log == written
+  }
+
+  claim if succeeds { (old @draft).is_saved_in(@draft.base) }
+
+  // Whatever the file had, this session held enough for all that the save changed in it.
+  claim if succeeds {
+    last log_format.decode returned found and territory.permits(@lock.held, found, @draft.base)
+  }
 
   @draft = Draft.of(@hole.save(@draft))
 }
