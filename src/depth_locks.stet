@@ -11,7 +11,11 @@ pub type DepthLock { path: Path, file: io.File, pub readonly held: Stretch }
 pub data Taken { wanted: Stretch }
 
 pub fn DepthLock.acquire(path: Path, wanted: Stretch) -> DepthLock {
-  claim if succeeds { result.held == wanted and lock_bytes(_, wanted) returned _ }
+  claim if succeeds {
+    result.held == wanted and lock_bytes(result.file, wanted) returned _
+  }
+
+  claim before io.open_to_write(opened, create, _) { opened == path and not create }
 
   // A new file would have none of the other sessions' locks, so a missing one isn't made here.
   file = io.open_to_write(path, create: false)
@@ -29,8 +33,12 @@ pub fn DepthLock.is_in_force(self) -> Bool {
 pub fn DepthLock.widen(edit self, wanted: Stretch) {
   require wanted.covers(@held)
 
-  claim if succeeds { @held == wanted and lock_bytes(_, wanted) returned _ }
+  claim if succeeds { @held == wanted and lock_bytes(@file, wanted) returned _ }
   claim if fails { @held == old @held }
+
+  // Nothing is let go on the way, or somebody else might take it.
+  claim never uses files except [lock_bytes]
+  claim identical(@file, old @file)
 
   lock_bytes(@file, wanted)
   @held = wanted
@@ -41,6 +49,7 @@ pub fn DepthLock.narrow(edit self, kept: Stretch) {
 
   claim @held == kept
   claim before unlock_bytes(_, freed) { not freed.overlaps(kept) }
+  claim never uses files except [unlock_bytes]
 
   // This comes first, so that after a failure the kernel holds more than `held`, and never less.
   was = replace(edit @held, kept)
@@ -49,6 +58,7 @@ pub fn DepthLock.narrow(edit self, kept: Stretch) {
 }
 
 fn lock_bytes(file: io.File, wanted: Stretch) {
+  claim Disk.lock.calls.size == 1
   claim if succeeds {
     any Disk.lock(_, at, count, mode) returned answer {
       at == wanted.top.units

@@ -57,6 +57,10 @@ pub fn Hole.save(self, draft: Draft) -> CoreLog {
   claim before io.update(path, _, _, _) { path == @log_file() }
   claim if succeeds { io.update returned _ }
 
+  // The only wait is for a turn at the file, and it has a limit.
+  claim never uses Timer except [io.update]
+  claim before io.update(_, _, wait, _) { wait <= 10s }
+
   // The file may be read again if it changes, and the result is the merge that was written.
   claim if succeeds {
     last log_format.decode returned found and result == draft.merged_into(found)

@@ -4,7 +4,7 @@ import io
 import json { Json }
 import system { Disk }
 import unix { Process }
-import ./depths { Stretch }
+import ./depths { Stretch, deepest }
 import ./holes { Hole }
 import ./logs { Label }
 
@@ -28,6 +28,15 @@ fn card_file(hole: Hole, seat: u32) -> Path { "{hole.cards_folder()}/{seat}" }
 pub type Seat { locks: io.File, card_file: Path, pub readonly card: Card }
 
 pub fn Seat.occupy(hole: Hole, name: Label, held: Stretch) -> Seat {
+  claim never uses files except [io.open_to_write, try_lock, io.remove, Seat.post]
+  claim before io.remove(path, _) {
+    any seat: u32 { path == card_file(hole, seat) }
+  }
+
+  claim before Seat.post(posting, _) {
+    any seat: u32 { posting.card_file == card_file(hole, seat) }
+  }
+
   locks = io.open_to_write(hole.lock_file(), create: false)
   var number: u32 = 0
   while not try_lock(locks, taken_byte(number)) { number += 1 }
@@ -42,6 +51,9 @@ pub fn Seat.occupy(hole: Hole, name: Label, held: Stretch) -> Seat {
 }
 
 pub fn Seat.post(edit self, held: Stretch) {
+  claim never uses files except [io.save]
+  claim before io.save(path, _, _) { path == old @card_file }
+
   card = Card { ..@card, held }
 
   // No session outlives a power cut, so neither need its card.
@@ -50,6 +62,9 @@ pub fn Seat.post(edit self, held: Stretch) {
 }
 
 fn try_lock(locks: io.File, byte: Int) -> Bool {
+  // A seat is never in the way of a depth.
+  proved require byte >= deepest.units
+
   match Disk.lock(locks.handle, byte, 1, :exclusive) {
     :done => true
     :failed(:busy) => false

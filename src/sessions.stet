@@ -60,6 +60,10 @@ fn blocked(hole: Hole, wanted: Stretch, own_card: Card?) -> Blocked {
 }
 
 pub fn Session.open(hole: Hole, name: Label, wanted: Stretch) -> Session {
+  claim never uses Timer
+  claim depth_locks.lock_bytes.calls.size <= 1
+  claim if succeeds { result.lock.held == wanted }
+
   // The log is read after the lock is taken, so it has all that the last holder saved.
   lock = DepthLock.acquire(hole.lock_file(), wanted) catch Taken(_) {
     fail blocked(hole, wanted, none)
@@ -73,8 +77,9 @@ pub fn Session.held(self) -> Stretch { @lock.held }
 
 // Makes the edit, and widens the claim first if it has to.
 pub fn Session.make(edit self, action: Edit) {
-  // It never sleeps to try a lock again.
+  // It never sleeps or spins to try a lock again.
   claim never uses Timer
+  claim before depth_locks.lock_bytes(_, _) { depth_locks.lock_bytes never failed }
 
   // A refusal leaves the claim and the edits as they were.
   claim if fails { @lock.held == old @lock.held }
@@ -127,6 +132,7 @@ fn Session.widen_to_make(edit self, action: Edit) {
 
 pub fn Session.widen(edit self, more: Stretch) {
   claim never uses Timer
+  claim depth_locks.lock_bytes.calls.size <= 1
   claim @lock.held == if fails { old @lock.held } else { (old @lock.held).widened(more) }
   claim keeps_edits(old @draft, @draft)
 
@@ -159,6 +165,8 @@ fn Session.require_lock(self) {
 
 fn Session.grow_to(edit self, wider: Stretch) {
   require wider.covers(@lock.held)
+
+  claim if depth_locks.lock_bytes failed Taken { .. } { fails Blocked }
 
   @lock.widen(wider) catch Taken(_) { fail blocked(@hole, wider, @seat.card) }
   @seat.post(wider)
