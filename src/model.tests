@@ -32,7 +32,7 @@ fn Cell.get(self, kind: Kind) -> Run? {
 // What an edit takes away and puts in, and the boundaries that it moves or removes.
 data Plan { kind: Kind = :rock, out: List<Run> = [], put: List<Run> = [], moved: List<Int> = [] }
 
-fn Model.plan(self, action: Edit) -> Plan? {
+fn Model.plan(self, who: Int, action: Edit) -> Plan? {
   match action {
     :add(entry) => Plan { kind: entry.kind, put: [run_of(entry.stretch, entry.label)] }
     :remove(kind, at) => {
@@ -48,14 +48,21 @@ fn Model.plan(self, action: Edit) -> Plan? {
       Plan { out: [run], put: [Run { ..run, bottom: at.units }, Run { ..run, top: at.units }] }
     }
     :join(at, label) => {
-      (some(upper), some(lower)) = @sides(at.units) else return none
+      (some(upper), some(lower)) = sides(@live, at.units) else return none
       if label is none and upper.label != lower.label { return none }
       joined = Run { top: upper.top, bottom: lower.bottom, label: label else upper.label }
       Plan { out: [upper, lower], put: [joined], moved: [at.units] }
     }
     :move(at, to) => {
       var plan = Plan { moved: if at == to { [] } else { [at.units] } }
-      (upper, lower) = @sides(at.units)
+
+      // A boundary that stays put asks nothing of a neighbor's unsaved interval.
+      (upper, lower) = if at == to {
+        sides(@seen_by(who), at.units)
+      } else {
+        sides(@live, at.units)
+      }
+
       if upper is some(run) {
         plan.out.push(run)
         plan.put.push(Run { ..run, bottom: to.units })
@@ -75,15 +82,19 @@ fn Model.plan(self, action: Edit) -> Plan? {
   }
 }
 
+fn Model.seen_by(self, who: Int) -> List<Cell> {
+  List.filled_by(length + 1, at => if @owners[at] == who { @live[at] } else { @saved[at] })
+}
+
 // The intervals that end and begin at a depth.
-fn Model.sides(self, at: Int) -> (Run?, Run?) {
-  rocks = @live.filter_map(cell => cell.rock)
+fn sides(cells: [Cell], at: Int) -> (Run?, Run?) {
+  rocks = cells.filter_map(cell => cell.rock)
   (rocks.first_where(run => run.bottom == at), rocks.first_where(run => run.top == at))
 }
 
 // Returns false, and changes nothing, if the edit should be refused.
 fn Model.make(edit self, who: Int, action: Edit) -> Bool {
-  plan = @plan(action) else return false
+  plan = @plan(who, action) else return false
   var cells = copy @live, needed = List<Int>()
   for run in plan.out { paint(edit cells, plan.kind, run, none) }
   for run in plan.put {
@@ -130,6 +141,22 @@ fn Model.hold(edit self, who: Int, cells: [Int]) -> Bool {
   true
 }
 
+// Returns false, and changes nothing, if there are unsaved edits or the cells aren't all held.
+fn Model.narrow(edit self, who: Int, first: Int, last: Int) -> Bool {
+  held = @cells_of(who)
+  if held.any(at => @live[at] != @saved[at]) { return false }
+  if not held.has(first) or not held.has(last) { return false }
+  for at in held {
+    if at < first or at > last { @owners[at] = none }
+  }
+
+  true
+}
+
+fn Model.revert(edit self, who: Int) {
+  for at in @cells_of(who) { @live[at] = @saved[at] }
+}
+
 fn runs(cells: [Cell]) -> List<(Kind, Run)> {
   var found = List<(Kind, Run)>()
   for kind in Kind.all {
@@ -139,12 +166,16 @@ fn runs(cells: [Cell]) -> List<(Kind, Run)> {
   found
 }
 
+fn as_runs(entries: [Entry]) -> List<(Kind, Run)> {
+  entries.map(entry => (entry.kind, run_of(entry.stretch, entry.label)))
+}
+
 fn run_of(stretch: Stretch, label: Label) -> Run {
   Run { top: stretch.top.units, bottom: stretch.bottom.units, label }
 }
 
 fn any_edit(edit rng: random.Rng, held: Stretch) -> Edit {
-  at = centimeters(min(held.top.units + rng.below(held.centimeters() + 1), length - 1))
+  at = centimeters(inside(edit rng, held))
   stretch = short_stretch(edit rng, at.units)
   label: Label = if rng.below(2) == 0 { "sand" } else { "shale" }
   match rng.below(12) {
@@ -159,6 +190,11 @@ fn any_edit(edit rng: random.Rng, held: Stretch) -> Edit {
   }
 }
 
+// A depth in the stretch or at its bottom, in centimeters.
+fn inside(edit rng: random.Rng, held: Stretch) -> Int {
+  min(held.top.units + rng.below(held.centimeters() + 1), length - 1)
+}
+
 fn short_stretch(edit rng: random.Rng, top: Int) -> Stretch {
   Stretch { top: centimeters(top), bottom: centimeters(min(top + 1 + rng.below(4), length)) }
 }
@@ -169,16 +205,25 @@ test "sessions agree with a model that has a cell for each centimeter" (seed: u6
   hole = Hole { folder: "h" }
   hole.set_up()
   var rng = random.new(seed), model = Model {}, open: List<Session?> = [none, none, none]
-  for _ in 0..150 {
+  for _ in 0..200 {
     who = rng.below(3)
     wanted = short_stretch(edit rng, rng.below(length))
     ends = [wanted.top.units, wanted.bottom.units - 1]
     if edit open[who] is some(session) {
-      match rng.below(10) {
+      match rng.below(13) {
         0 => expect did_work(() => session.widen(wanted)) == model.hold(who, ends)
         1 | 2 => {
           session.save()
           for at in model.cells_of(who) { model.saved[at] = model.live[at] }
+        }
+        3 | 4 => {
+          kept = short_stretch(edit rng, inside(edit rng, session.held()))
+          expect did_work(() => session.narrow(kept))
+            == model.narrow(who, kept.top.units, kept.bottom.units - 1)
+        }
+        5 => {
+          session.revert()
+          model.revert(who)
         }
         else => {
           action = any_edit(edit rng, session.held())
@@ -188,6 +233,11 @@ test "sessions agree with a model that has a cell for each centimeter" (seed: u6
 
       held = model.cells_of(who)
       expect session.held().top.units == held[0] and session.held().centimeters() == held.size
+
+      // Whatever was refused, the session still sees all of its edits.
+      mine = session.draft.log.entries.filter(entry => session.held().covers(entry.stretch))
+      expect as_runs(mine)
+        == runs(model.live).filter(((_, run)) => held.has(run.top) and held.has(run.bottom - 1))
     } else {
       open[who] = Session.open(hole, "somebody", wanted) catch sessions.Blocked(_) { none }
       expect (open[who] is not none) == model.hold(who, ends)
@@ -196,14 +246,11 @@ test "sessions agree with a model that has a cell for each centimeter" (seed: u6
     // Now and then a session dies, with whatever it hasn't saved.
     if rng.below(8) == 0 {
       open[who] = none
-      for at in model.cells_of(who) {
-        model.live[at] = model.saved[at]
-        model.owners[at] = none
-      }
+      model.revert(who)
+      for at in model.cells_of(who) { model.owners[at] = none }
     }
 
-    expect hole.read_log().entries.map(entry => (entry.kind, run_of(entry.stretch, entry.label)))
-      == runs(model.saved)
+    expect as_runs(hole.read_log().entries) == runs(model.saved)
   }
 }
 

@@ -134,6 +134,7 @@ test "a boundary stays put while the interval beyond it is somebody's unsaved wo
     bob = start_session("30 40 --as bob")
     expect ask(bob, "add 30 40 clay") == ""
     expect ask(ann, "move 30 29") == "corelog: that needs 20.00-30.01, but bob holds 30.00-40.00"
+    expect ask(ann, "move 30 30\nquit") == ""  // That moves nothing, so it needs nothing of bob's.
   })
 }
 
@@ -144,5 +145,17 @@ test "a claim doesn't grow for a mistyped depth, or by narrowing" with scenarios
       == "corelog: that's outside your claim on 0.00-10.00; widen it first"
     expect ask(ann, "narrow 5 15").contains("can only narrow to depths inside it")
     expect ask(ann, "widen 40 50\nsplit 45") == "holding 0.00-50.00"
+  })
+}
+
+test "the gap's first centimeter is held until the moved boundary is saved" with scenarios {
+  with_hole(() => {
+    ann = start_session("20 30 --as ann")
+    expect ask(ann, "move 30 29") == "holding 20.00-30.01"
+    expect ask(ann, "narrow 20 30").contains("there are unsaved edits")
+    expect run_command("edit h 30 40").exit_code == 3
+
+    expect ask(ann, "save\nnarrow 20 29") == "saved\nholding 20.00-29.00"
+    expect run_command("edit h 29 40").exit_code == 0
   })
 }
