@@ -42,6 +42,13 @@ test "narrowing frees both ends, and keeps the middle" {
   expect not is_free(10, 10.01) and not is_free(19.99, 20)
 }
 
+test "a narrowing that fails counts on no depth that may have been freed" {
+  var ann = hold(0, 30)
+  Disk.lock.answer_next(:failed(:unsupported))
+  expect ann.narrow(stretch(10, 20)) fails io.Error { reason: :unsupported, .. }
+  expect ann.held == stretch(10, 20) and not is_free(10, 10.01) and not is_free(19.99, 20)
+}
+
 test "a disk without locks is an error, and not a claim" {
   Disk.lock.answer_next(:failed(:unsupported))
   expect hold(0, 10) fails io.Error { reason: :unsupported, .. }

@@ -72,6 +72,25 @@ test "after a full disk, the edits can still be saved" with scenarios {
   })
 }
 
+test "after a save fails at any sync, the session can go on and lose nothing" with scenarios {
+  with_hole(() => {
+    ann = start_session("0 10")
+    expect ask(ann, "split 4") == ""
+    good_syncs = each(0..=2)
+    set_disk_fault(:error_after(good_syncs), optional: good_syncs == 2)
+    expect (ask(ann, "save") == "saved") == (good_syncs == 2)  // So no sync was left out.
+
+    // The second sync comes after the rename, so the file has the split though the save failed.
+    set_disk_fault(:ok)
+    expect saved().size == if good_syncs == 0 { 4 } else { 5 }
+    expect run_command("edit h 10 20", input: "relabel 15 mud\nsave\n").exit_code == 0
+    expect ask(ann, "relabel 2 grit\nsave") == "saved"
+
+    power_loss()
+    expect saved()[..3] == ["rock 0.00 4.00 grit", "rock 4.00 10.00 sand", "rock 10.00 20.00 mud"]
+  })
+}
+
 test "a session that's stopped at any point never keeps another waiting for long" with scenarios {
   with_hole(() => {
     operation = each(1..=80)

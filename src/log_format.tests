@@ -1,3 +1,4 @@
+import ./depths { deepest }
 import ./examples { log_of, rock, sample }
 
 test "a log is written one entry to a line" {
@@ -12,6 +13,25 @@ test "what's written reads back the same" (entries: List<Entry>) {
     if not log.entries.any(other => other.clashes_with(entry)) { log.insert(entry) }
   }
 
+  expect decode(encode(log)) == log
+}
+
+// A save writes everybody's entries again, so one that came back different would undo their work.
+test "awkward labels and the extreme depths read back the same" {
+  labels: List<Label> = [
+    " a ",
+    "\"",
+    "a,b",
+    "=1+1",
+    "'=1",
+    "-",
+    "#",
+    "null",
+    "1.0",
+    "\u{a0}é\u{a0}",
+  ]
+  label = labels[each(0..labels.size)]
+  log = log_of([rock(0, 0.01, label), sample(deepest - 0.01, deepest, label)])
   expect decode(encode(log)) == log
 }
 

@@ -1,5 +1,5 @@
 import sim
-import server/scenarios { run_command, set_disk_fault }
+import server/scenarios { run_command, set_disk_fault, write_file }
 import ./scenes { ask, claims, start_session, with_hole }
 
 test "who follows each claim as it widens, narrows and ends" with scenarios {
@@ -27,6 +27,17 @@ test "a refusal names everybody who's in the way, and nobody else" with scenario
     _dee = start_session("30 40 --as dee")
     expect ask(bob, "remove 15")
       == "corelog: that needs 0.00-30.00, but ann holds 0.00-10.00 and cal holds 20.00-30.00"
+  })
+}
+
+test "a refusal stands if the holder's card is damaged" with scenarios {
+  with_hole(() => {
+    _ann = start_session("0 10 --as ann")
+    bob = start_session("10 20 --as bob")
+    write_file("h/sessions/0", "?")
+    expect ask(bob, "relabel 15 mud\nmove 10 8")
+      == "corelog: that needs 0.00-20.00, but somebody else holds some of it"
+    expect ask(bob, "show") == "rock  10.00  20.00  mud"
   })
 }
 
