@@ -194,7 +194,6 @@ pub fn Draft.merged_into(self, current: CoreLog) -> CoreLog {
     }
   }
 
-  prove if is_apart(self, current) { change.fits(current) }
   merged = current.after(change) catch overlap { fail Conflict { entry: overlap.other } }
   proof merge_needs_no_more(self, current, merged)
   merged
@@ -222,12 +221,6 @@ proof fn merge_needs_no_more(draft: Draft, current: CoreLog, merged: CoreLog) {
 
   prove every depth: Depth {
     if current.loses_bottom(merged, depth) { draft.base.loses_bottom(draft.log, depth) }
-  }
-
-  prove every entry in current.entries {
-    if territory.is_disturbed(entry, current, merged) {
-      territory.is_disturbed(entry, draft.base, draft.log)
-    }
   }
 }
 

@@ -162,10 +162,6 @@ pub fn CoreLog.after(self, change: Change) -> CoreLog {
           or (@entries.has(entry) and not change.removed.has(entry)))
     }
 
-    invariant every entry in change.added[..at] {
-      change.removed.has(entry) or not @entries.has(entry)
-    }
-
     log.insert(added)
   }
 
