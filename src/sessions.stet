@@ -92,6 +92,9 @@ pub fn Session.make(edit self, action: Edit) {
     }
   }
 
+  // It goes on top of the earlier edits.
+  claim before Draft.apply(draft, _, _) { keeps_edits(old @draft, draft) }
+
   // An edit is worked out on the hole's log as it was read after the latest widening, and only once
   // the lock file is known to be the one that others use.
   claim before Draft.apply(draft, _, _) {
