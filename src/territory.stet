@@ -80,6 +80,7 @@ pub fn newcomer(log: CoreLog, edited: CoreLog, change: Change, current: CoreLog)
     cases entry.kind
   }
 
+  if current == log { return none }  // This is the usual case, and much quicker than the search.
   current.entries.first_where(entry => not log.has(entry) and is_affected(entry, change))
 }
 
