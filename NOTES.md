@@ -3,6 +3,7 @@
 ## Open questions
 - **What is "changing a sampled stretch"?** It could mean changing the rock inside a sample, or changing the sample's own depths. Both are taken to need the whole sample.
 - **Does removing an interval move its boundaries?** It's taken to, since a split and a removal would otherwise shift a contact behind a neighbor's back. So a removal needs what lies on both sides.
+- **Does rule 6 cover a script?** It's taken to only with `--keep-going`. Any other script ends at its first refusal, which drops its unsaved edits and its claim.
 - **Must sample tags be unique?** The spec doesn't say, so they aren't checked. A sample is picked by its depth.
 - **Does everyone work on one machine?** That's assumed. A shared disk has to honor Linux's byte-range locks and `flock`, and none has been tried.
 
@@ -25,7 +26,7 @@
 - Samples can't overlap each other, but may lie across boundaries and gaps.
 - `narrow` and `quit` are refused while there are unsaved edits. The end of input drops them, though a terminal asks for a second Ctrl-D. Ctrl-C, a hangup or a kill drops them at once.
 - A save waits at most 10 s for another save. If it's refused or the disk fails, the session keeps its edits, and it's safe to save again.
-- If log.csv is changed by hand under an unsaved edit, that session can't edit or save until it's changed back, or the session reverts. That means a change to an entry that the edit replaces, or a new entry that overlaps one of its own kind in the edit, or a new sample over edited rock, or a new interval against a boundary that it moves. Other changes are merged.
+- If log.csv is changed by hand under an unsaved edit, that session can't edit or save until it's changed back, or the session reverts. That covers the entries that the edit replaces, a new entry in the way of one that it adds, a new sample over rock that it changes, and a new interval against a boundary that it moves. Other changes are merged.
 - A log.csv with any other columns is refused, since a save would drop them.
 - If depths.lock is removed or replaced, open sessions can save but not edit. `init` makes a new one. What later sessions save then counts as a change by hand.
 - A hole has no total depth. The chart ends at the deepest depth that's logged or claimed, and gives everything at least one row, so it may be taller than `--rows`.
