@@ -85,6 +85,26 @@ test "a change that was made by hand is merged, or else the save is refused" wit
   })
 }
 
+test "a removal isn't called saved when its entry was only changed by hand" with scenarios {
+  with_hole(() => {
+    (line, was, now, entry) = each(
+      ("remove 45", "granite", "gneiss", "rock 40.00-50.00 granite"),
+      ("unsample 3", "2,4", "2,5", "sample 2.00-4.00 S1"),
+    )
+
+    sampled = "{first_log}sample,2,4,S1\n"
+    write_file("h/log.csv", sampled)
+    ann = start_session("0 60")
+    expect ask(ann, line) == ""
+    write_file("h/log.csv", sampled.replace(was, now))
+    expect ask(ann, each("save", "split 15"))
+      == "corelog: {entry} was changed in the saved log while it was being edited here"
+
+    write_file("h/log.csv", sampled)
+    expect ask(ann, "save") == "saved" and saved().size == 4
+  })
+}
+
 test "moving a shared boundary widens the claim over a free neighbor" with scenarios {
   with_hole(() => {
     ann = start_session("0 10 --as ann")
