@@ -1,7 +1,7 @@
 // A session's unsaved work, and how it merges with what others have saved.
 import ./depths { Depth, Stretch }
 import ./edits { Edit }
-import ./logs { Change, CoreLog, Entry }
+import ./logs { Change, CoreLog, Entry, Kind }
 import ./territory
 
 // `base` is the log as it was last read, and `log` is that with the unsaved edits.
@@ -28,9 +28,14 @@ pub spec fn Draft.has_same_edits(self, other: Draft) -> Bool {
   }
 }
 
+// Whether `saved` has all of the edits, and nothing else at the depths that they change.
 pub spec fn Draft.is_saved_in(self, saved: CoreLog) -> Bool {
   every entry: Entry {
-    if @has_edited(entry) { saved.entries.has(entry) == @log.entries.has(entry) }
+    if @has_edited(entry) {
+      saved.entries.has(entry) == @log.entries.has(entry) and every other in saved.entries {
+        @log.entries.has(other) or not other.clashes_with(entry)
+      }
+    }
   }
 }
 
@@ -138,6 +143,17 @@ pub fn Draft.merged_into(self, current: CoreLog) -> CoreLog {
   }
 
   claim if succeeds { @is_saved_in(result) }
+
+  // Wherever the geologist changed what's logged, the result has what they saw, even if it's a gap.
+  claim if succeeds {
+    every kind: Kind {
+      every depth: Depth {
+        if @log.label_at(kind, depth) != @base.label_at(kind, depth) {
+          result.label_at(kind, depth) == @log.label_at(kind, depth)
+        }
+      }
+    }
+  }
 
   // What others added is still there, and what they removed doesn't come back.
   claim if succeeds {
