@@ -40,7 +40,11 @@ pub spec fn Draft.is_saved_in(self, saved: CoreLog) -> Bool {
 }
 
 // Whether these depths have all that the unsaved edits change, and all that they need besides.
-pub spec fn Draft.stays_within(self, held: Stretch) -> Bool { territory.permits(held, @base, @log) }
+pub spec fn Draft.stays_within(self, held: Stretch) -> Bool {
+  opaque
+
+  territory.permits(held, @base, @log)
+}
 
 spec fn has_contact(log: CoreLog, depth: Depth) -> Bool {
   (any entry in log.entries { entry.kind is :rock and entry.stretch.bottom == depth })
@@ -188,9 +192,11 @@ pub fn Draft.merged_into(self, current: CoreLog) -> CoreLog {
   added = @log.entries.filter(entry => not @base.has(entry))
 
   // A save that reported a disk error may have gone through all the same.
-  if added.all(entry => current.has(entry)) and not removed.any(entry => current.has(entry)) {
-    return current
-  }
+  is_saved = added.all(entry => current.has(entry))
+    and removed.all(
+      gone => current.entries.all(entry => not entry.clashes_with(gone) or @log.has(entry))
+    )
+  if is_saved { return current }
 
   if removed.first_where(entry => not current.has(entry)) is some(entry) { fail Conflict { entry } }
 
