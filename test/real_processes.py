@@ -84,6 +84,16 @@ def another_programs_lock_is_respected():
     assert result.returncode == 3 and "somebody else holds" in result.stderr, result
 
 
+def a_lock_to_the_end_of_the_file_hangs_nobody_and_names_nobody():
+    new_hole("endless", 2)  # Its session has ended, and left its card.
+    with open("endless/depths.lock", "r+b") as file:
+        fcntl.lockf(file, fcntl.LOCK_EX, 0, 1500)
+        above, inside = run("edit", "endless", 0, 10), run("edit", "endless", 15, 20)
+        assert output("who", "endless") == "nothing is claimed\n"
+    assert above.returncode == 3 and "another program has locked" in above.stderr, above
+    assert inside.returncode == 3 and "somebody else holds" in inside.stderr, inside
+
+
 def of_two_that_race_for_a_gap_one_wins():
     output("init", "race")
     for _ in range(50):
@@ -127,6 +137,7 @@ def one_ctrl_d_drops_no_edits():
 signal.alarm(120)  # If anything waits forever, this fails the test.
 a_centimeter_is_a_byte()
 another_programs_lock_is_respected()
+a_lock_to_the_end_of_the_file_hangs_nobody_and_names_nobody()
 of_two_that_race_for_a_gap_one_wins()
 a_crowd_loses_nothing()
 one_ctrl_d_drops_no_edits()
