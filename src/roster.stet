@@ -37,6 +37,9 @@ pub fn Seat.occupy(hole: Hole, name: Label, held: Stretch) -> Seat {
     any seat: u32 { posting.card_file == card_file(hole, seat) }
   }
 
+  // Whatever is locked, the search for a seat is over in a moment.
+  claim Disk.lock.calls.size <= 100_000
+
   locks = io.open_to_write(hole.lock_file(), create: false)
   var number: u32 = 0
   while not try_lock(locks, taken_byte(number)) { number += 1 }

@@ -1,6 +1,9 @@
 import sim
+import system { FakeDisk }
 import server/scenarios { run_command, set_disk_fault, write_file }
+import ./examples { stretch }
 import ./scenes { ask, claims, start_session, with_hole }
+import ./sessions { Session }
 
 test "who follows each claim as it widens, narrows and ends" with scenarios {
   with_hole(() => {
@@ -68,4 +71,33 @@ test "a widening that can't be posted is given back" with scenarios {
     expect claims() == ["0.00 10.00 ann"]
     expect run_command("edit h 10 20").exit_code == 0
   })
+}
+
+test "whatever another program locks from some depth on, the cards are those of the open sessions"
+    with Fs, Disk, FileInfo, FileControl = FakeDisk.new(), Process = unix.FakeProcess.new() {
+  hole = Hole { folder: "h" }
+  hole.set_up()
+  _ = [Session.open(hole, "gone", stretch(0, 10)), Session.open(hole, "left", stretch(10, 20))]
+
+  // The lock may end among the depths, just short of the seats, among them or beyond them.
+  start = each(0, 999, 1000, deepest.units)
+  end = each(
+    deepest.units + 1,
+    taken_byte(0) - 1,
+    taken_byte(0),
+    taken_byte(1),
+    taken_byte(900),
+    1 << 62,
+  )
+  mode = each(system.Lock.shared, system.Lock.exclusive)
+  theirs = io.open_to_write(hole.lock_file())
+  for at in start..end by 1 << 61 {
+    expect Disk.lock(theirs.handle, at, min(end - at, 1 << 61), mode) is :done
+  }
+
+  expect active(hole) == []
+  ann: Session? = Session.open(hole, "ann", stretch(0, 10)) catch _ { none }
+  expect (ann is not none) == (start >= 1000 and end < taken_byte(0))
+  expect active(hole).map(card => card.name) == if ann is none { [] } else { ["ann"] }
+  _ = (take ann, take theirs)
 }
