@@ -30,4 +30,5 @@
 - A log.csv with any other columns is refused, since a save would drop them.
 - If depths.lock is removed or replaced, open sessions can save but not edit. `init` makes a new one. What later sessions save then counts as a change by hand.
 - A hole has no total depth. The chart ends at the deepest depth that's logged or claimed, and gives everything at least one row, so it may be taller than `--rows`.
-- A lock that another program takes on depths.lock keeps sessions out, but has no name, so it isn't in `who` or the chart.
+- A lock that another program takes on depths.lock keeps sessions out, but has no name, so it isn't in `who` or the chart. One that runs to the end of the file keeps them out of every depth.
+- A hole has room for 65,536 sessions at once.

@@ -8,7 +8,7 @@ import ./holes { Hole }
 import ./listings
 import ./logs { Label }
 import ./prompt { Ending }
-import ./roster { Seat }
+import ./roster { NoSeat, Seat }
 import ./sessions { Blocked, Session }
 
 // Every edit goes through the method that locks its depths and reads the log again.
@@ -83,7 +83,7 @@ fn login_name() -> Label? { Label.of("{try Env.get("USER")}") }
 pub fn main() -> u8 {
   command = cli.read<Command>("corelog") catch e { return cli.report(e) }
   ending = run(command) catch e {
-    prompt.report(if e is Blocked(_) { :busy } else { :file_trouble }, "{e}")
+    prompt.report(if e is Blocked(_) | NoSeat(_) { :busy } else { :file_trouble }, "{e}")
   }
 
   ending.exit_code

@@ -18,11 +18,26 @@ pub Card is Shown {
 
 // A seat is two bytes of the lock file, far beyond any depth. The first is locked to take the seat,
 // and the second once the card is written. So a card that a dead session left is never believed.
-fn taken_byte(seat: u32) -> Int { (1 << 61) + 2 * Int(seat) }
+fn taken_byte(seat: u16) -> Int { (1 << 61) + 2 * Int(seat) }
 
-fn ready_byte(seat: u32) -> Int { taken_byte(seat) + 1 }
+fn ready_byte(seat: u16) -> Int { taken_byte(seat) + 1 }
 
-fn card_file(hole: Hole, seat: u32) -> Path { "{hole.cards_folder()}/{seat}" }
+// No session locks the byte before the seats. So a lock on it is another program's, which has run
+// on from the depths, and may make any seat look occupied.
+fn is_overrun(locks: io.File) -> Bool { is_locked(locks, taken_byte(0) - 1) }
+
+pub data NoSeat {}
+
+pub NoSeat is Shown {
+  fn text(self) -> Text { "another program has locked the end of the lock file" }
+}
+
+// A session needs a seat where others can see it.
+pub fn require_seats(hole: Hole) {
+  if is_overrun(io.open(hole.lock_file())) { fail NoSeat {} }
+}
+
+fn card_file(hole: Hole, seat: u16) -> Path { "{hole.cards_folder()}/{seat}" }
 
 // `locks` is only kept to hold the seat.
 pub type Seat { locks: io.File, card_file: Path, pub readonly card: Card }
@@ -30,19 +45,23 @@ pub type Seat { locks: io.File, card_file: Path, pub readonly card: Card }
 pub fn Seat.occupy(hole: Hole, name: Label, held: Stretch) -> Seat {
   claim never uses files except [io.open_to_write, try_lock, io.remove, Seat.post]
   claim before io.remove(path, _) {
-    any seat: u32 { path == card_file(hole, seat) }
+    any seat: u16 { path == card_file(hole, seat) }
   }
 
   claim before Seat.post(posting, _) {
-    any seat: u32 { posting.card_file == card_file(hole, seat) }
+    any seat: u16 { posting.card_file == card_file(hole, seat) }
   }
 
   // Whatever is locked, the search for a seat is over in a moment.
   claim Disk.lock.calls.size <= 100_000
 
   locks = io.open_to_write(hole.lock_file(), create: false)
-  var number: u32 = 0
-  while not try_lock(locks, taken_byte(number)) { number += 1 }
+  var number: u16 = 0
+  while not try_lock(locks, taken_byte(number)) {
+    invariant Disk.lock.calls.size <= Int(number) + 1
+
+    number = number.checked_add(1) else fail NoSeat {}
+  }
 
   // The old card may be another user's, which can be removed but not saved over.
   io.remove(card_file(hole, number), durable: false)
@@ -75,6 +94,14 @@ fn try_lock(locks: io.File, byte: Int) -> Bool {
   }
 }
 
+fn is_locked(locks: io.File, byte: Int) -> Bool {
+  match Disk.is_locked(locks.handle, byte, 1) {
+    :locked => true
+    :unlocked => false
+    :failed(reason) => fail locks.error(reason)
+  }
+}
+
 // The cards of the sessions that are running, from the top down. It locks nothing.
 pub fn active(hole: Hole) -> List<Card> {
   locks = io.open(hole.lock_file())
@@ -82,17 +109,14 @@ pub fn active(hole: Hole) -> List<Card> {
   for name in io.list_names(hole.cards_folder()) {
     // Any other name is a card that's still being written.
     seat = seat_named(name) else continue
-    match Disk.is_locked(locks.handle, ready_byte(seat), 1) {
-      :locked => if read_card(card_file(hole, seat)) is some(card) { cards.push(card) }
-      :unlocked => {}
-      :failed(reason) => fail locks.error(reason)
-    }
+    if not is_locked(locks, ready_byte(seat)) or is_overrun(locks) { continue }
+    if read_card(card_file(hole, seat)) is some(card) { cards.push(card) }
   }
 
   cards.sorted_by(card => card.held.top)
 }
 
-fn seat_named(name: Str) -> u32? { u32.of(try name.parse_digits(10)) }
+fn seat_named(name: Str) -> u16? { u16.of(try name.parse_digits(10)) }
 
 // Returns none if the session has just ended, and the next one is taking its seat.
 fn read_card(path: Path) -> Card? {

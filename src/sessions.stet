@@ -70,6 +70,7 @@ pub fn Session.open(hole: Hole, name: Label, wanted: Stretch) -> Session {
   }
 
   draft = Draft.of(hole.read_log())
+  roster.require_seats(hole)
   Session { hole, lock, seat: Seat.occupy(hole, name, wanted), draft }
 }
 
