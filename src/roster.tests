@@ -101,3 +101,17 @@ test "whatever another program locks from some depth on, the cards are those of 
   expect active(hole).map(card => card.name) == if ann is none { [] } else { ["ann"] }
   _ = (take ann, take theirs)
 }
+
+test "a narrowing that can't be posted gives nothing up" with scenarios {
+  with_hole(() => {
+    ann = start_session("0 20 --as ann")
+    set_disk_fault(:full)
+    expect ask(ann, "narrow 0 10").contains("h/sessions/0")
+    set_disk_fault(:ok)
+    expect claims() == ["0.00 20.00 ann"]
+    expect run_command("edit h 10 20").exit_code == 3
+
+    expect ask(ann, "narrow 0 10") == "holding 0.00-10.00"
+    expect claims() == ["0.00 10.00 ann"]
+  })
+}
