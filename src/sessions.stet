@@ -19,6 +19,11 @@ pub type Session { pub readonly hole: Hole, lock: DepthLock, seat: Seat, pub rea
     if (old @draft).has_edits() { @lock.held.covers(old @lock.held) }
   }
 
+  // Whatever fails, the card goes on showing the real claim.
+  claim every pub method {
+    if old @seat.card.held == old @lock.held { @seat.card.held == @lock.held }
+  }
+
 // The unsaved edits are just those of `earlier`. The one way to lose them is to find them all in
 // the file, as after a save that reported a disk error but went through.
 spec fn keeps_edits(earlier: Draft, draft: Draft) -> Bool {
@@ -62,7 +67,7 @@ fn blocked(hole: Hole, wanted: Stretch, own_card: Card?) -> Blocked {
 pub fn Session.open(hole: Hole, name: Label, wanted: Stretch) -> Session {
   claim never uses Timer
   claim depth_locks.lock_bytes.calls.size <= 1
-  claim if succeeds { result.lock.held == wanted }
+  claim if succeeds { result.lock.held == wanted and result.seat.card.held == wanted }
 
   // The log is read after the lock is taken, so it has all that the last holder saved.
   lock = DepthLock.acquire(hole.lock_file(), wanted) catch Taken(_) {
