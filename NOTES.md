@@ -25,6 +25,7 @@
 - `join` of two different rocks needs the name of the rock that they become, and never bridges a gap.
 - Samples can't overlap each other, but may lie across boundaries and gaps.
 - `narrow` and `quit` are refused while there are unsaved edits. The end of input drops them, though a terminal asks for a second Ctrl-D. Ctrl-C, a hangup or a kill drops them at once.
+- A claim doesn't begin, widen or narrow unless its name can be written in `sessions/`, so a full disk refuses those. `quit` still gives it up.
 - A save waits at most 10 s for another save. If it's refused or the disk fails, the session keeps its edits, and it's safe to save again.
 - If log.csv is changed by hand under an unsaved edit, that session can't edit or save until it's changed back, or the session reverts. That covers the entries that the edit replaces, a new entry in the way of one that it adds, a new sample over rock that it changes, and a new interval against a boundary that it moves. Other changes are merged.
 - A log.csv with any other columns is refused, since a save would drop them.

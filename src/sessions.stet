@@ -67,7 +67,9 @@ fn blocked(hole: Hole, wanted: Stretch, own_card: Card?) -> Blocked {
 pub fn Session.open(hole: Hole, name: Label, wanted: Stretch) -> Session {
   claim never uses Timer
   claim depth_locks.lock_bytes.calls.size <= 1
-  claim if succeeds { result.lock.held == wanted and result.seat.card.held == wanted }
+  claim if succeeds {
+    result.lock.held == wanted and result.seat.card.held == wanted
+  }
 
   // The log is read after the lock is taken, so it has all that the last holder saved.
   lock = DepthLock.acquire(hole.lock_file(), wanted) catch Taken(_) {
@@ -132,8 +134,13 @@ fn Session.widen_to_make(edit self, action: Edit) {
     invariant keeps_edits(old @draft, @draft)
 
     @catch_up()
-    match @draft.apply(action, @lock.held) {
-      :applied => return
+    var edited = copy @draft
+    match edited.apply(action, @lock.held) {
+      :applied => {
+        @post(@lock.held)
+        @draft = edited
+        return
+      }
       :needs(wider) => @grow_to(wider)
     }
   }
@@ -150,6 +157,7 @@ pub fn Session.widen(edit self, more: Stretch) {
   {
     @grow_to(held.widened(more))
     @catch_up()
+    @post(@lock.held)
   } catch e {
     @shrink_to(held)
     fail e
@@ -164,6 +172,7 @@ pub fn Session.narrow(edit self, kept: Stretch) {
 
   if @draft.has_edits() { fail Refusal.unsaved }
   if not @lock.held.covers(kept) { fail Refusal.not_held(@lock.held) }
+  @post(kept)
   @shrink_to(kept)
 }
 
@@ -178,14 +187,18 @@ fn Session.grow_to(edit self, wider: Stretch) {
   claim if depth_locks.lock_bytes failed Taken { .. } { fails Blocked }
 
   @lock.widen(wider) catch Taken(_) { fail blocked(@hole, wider, @seat.card) }
-  @seat.post(wider)
 }
 
 fn Session.shrink_to(edit self, kept: Stretch) {
   proved require @draft.stays_within(kept)
 
   @lock.narrow(kept)
-  if @seat.card.held != kept { @seat.post(kept) }
+}
+
+// A card that has been posted may be impossible to take back, as on a full disk. So this comes
+// after everything else that could refuse a command, and before anything that can't be undone.
+fn Session.post(edit self, held: Stretch) {
+  if @seat.card.held != held { @seat.post(held) }
 }
 
 pub fn Session.save(edit self) {
