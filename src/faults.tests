@@ -163,3 +163,32 @@ test "nor can it save into a sample, or move a contact, that was logged meanwhil
     expect saved()[2] == "rock 20.00 30.00 basalt"
   })
 }
+
+test "nor can it save into depths that somebody holds in the new lock file" with scenarios {
+  with_hole(() => {
+    ann = start_session("0 20 --as ann")
+    expect ask(ann, "move 10 12") == ""
+    remove_file("h/depths.lock")
+    expect run_command("init h").exit_code == 0
+    bob = start_session("10 30 --as bob")
+    expect ask(bob, "relabel 25 tuff") == ""
+
+    expect ask(ann, "save") == "corelog: that needs 0.00-20.00, but bob holds 10.00-30.00"
+    expect read_file("h/log.csv") == first_log
+    expect ask(bob, "save\nquit") == "saved" and ask(ann, "save") == "saved"
+    expect saved()[..3]
+      == ["rock 0.00 12.00 sand", "rock 12.00 20.00 shale", "rock 20.00 30.00 tuff"]
+  })
+}
+
+test "nor can it put its card over that of the session that has its seat now" with scenarios {
+  with_hole(() => {
+    ann = start_session("0 20 --as ann")
+    remove_file("h/depths.lock")
+    expect run_command("init h").exit_code == 0
+    _bob = start_session("40 50 --as bob")
+    said = ask(ann, "narrow 0 10")
+    expect claims() == ["40.00 50.00 bob"]
+    expect said.contains("the lock file was removed")
+  })
+}
