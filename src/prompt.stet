@@ -3,6 +3,7 @@ import io
 import system
 import unix { Terminal }
 import ./charts
+import ./depth_locks { DepthLock }
 import ./holes { SaveIsBusy }
 import ./listings
 import ./log_format { Damaged }
@@ -94,6 +95,9 @@ fn answer(edit session: Session, line: [u8]) -> Bool {
   }
 
   claim before say(said) { said != "saved" or Session.save returned _ }
+
+  // Once the lock file is replaced, this session's seat may be somebody else's.
+  claim before roster.Seat.post(_, _) { last DepthLock.is_in_force returned true }
 
   request = requests.parse(line) else return false
   held = session.held()

@@ -205,6 +205,14 @@ pub fn Session.save(edit self) {
   claim @lock.held == old @lock.held
   claim if fails { @draft == old @draft }
 
+  // Its depths are locked in the file that others use, whichever that is by now.
+  claim before Hole.save(_, _) {
+    last DepthLock.is_in_force returned true
+      or (last DepthLock.acquire(path, wanted) returned _
+        and path == (old @hole).lock_file()
+        and wanted == old @lock.held)
+  }
+
   // The session goes on from the log that was written, which has all of its edits.
   claim if succeeds {
     last Hole.save(@hole, old @draft) returned written
