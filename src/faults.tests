@@ -181,6 +181,39 @@ test "nor can it save into depths that somebody holds in the new lock file" with
   })
 }
 
+test "nor can somebody claim its depths in the new lock file partway through its save"
+    with scenarios {
+  with_hole(() => {
+    ann = start_session("0 10")
+    expect ask(ann, "split 4") == ""
+    remove_file("h/depths.lock")
+    expect ask(ann, "save") == "corelog: \"h/depths.lock\": no such file or folder"
+    expect run_command("init h").exit_code == 0
+
+    operation = each(1..=50)
+    (_, seen) = sim.pause_at_file_operation(
+      operation,
+      1m,
+      () => ask(ann, "save"),
+      _ => {
+        bob = scenarios.start_command("edit h 0 10")
+        scenarios.wait(1s)
+        (bob.exit_code(), read_file("h/log.csv"))
+      },
+    )
+
+    // If he got the depths, the log has stayed as he found it. Otherwise her save went through.
+    scenarios.wait(1s)
+    if seen is some((none, found)) {
+      expect read_file("h/log.csv") == found
+    } else {
+      expect saved().size == 5
+    }
+
+    if operation == 50 { expect seen is none }  // So no operation was left out.
+  })
+}
+
 test "nor can it put its card over that of the session that has its seat now" with scenarios {
   with_hole(() => {
     ann = start_session("0 20 --as ann")

@@ -39,7 +39,7 @@ pub Refusal is Shown {
     match self {
       :out_of_reach(held) => "that's outside your claim on {held}; widen it first"
       :not_held(held) => "a claim on {held} can only narrow to depths inside it"
-      :lock_lost => "the lock file was removed or replaced; save, and start a new session"
+      :lock_lost => "the lock file was removed or replaced; run init, save, and start a new session"
       :unsaved => "there are unsaved edits; save or revert them first"
     }
   }
@@ -64,6 +64,10 @@ fn blocked(hole: Hole, wanted: Stretch, own_card: Card?) -> Blocked {
   Blocked { wanted, holders: cards.filter(card => card != own_card and card.held.overlaps(wanted)) }
 }
 
+fn lock_depths(hole: Hole, wanted: Stretch) -> DepthLock {
+  DepthLock.acquire(hole.lock_file(), wanted) catch Taken(_) { fail blocked(hole, wanted, none) }
+}
+
 pub fn Session.open(hole: Hole, name: Label, wanted: Stretch) -> Session {
   claim never uses Timer
   claim depth_locks.lock_bytes.calls.size <= 1
@@ -72,10 +76,7 @@ pub fn Session.open(hole: Hole, name: Label, wanted: Stretch) -> Session {
   }
 
   // The log is read after the lock is taken, so it has all that the last holder saved.
-  lock = DepthLock.acquire(hole.lock_file(), wanted) catch Taken(_) {
-    fail blocked(hole, wanted, none)
-  }
-
+  lock = lock_depths(hole, wanted)
   draft = Draft.of(hole.read_log())
   roster.require_seats(hole)
   Session { hole, lock, seat: Seat.occupy(hole, name, wanted), draft }
@@ -172,11 +173,11 @@ pub fn Session.narrow(edit self, kept: Stretch) {
 
   if @draft.has_edits() { fail Refusal.unsaved }
   if not @lock.held.covers(kept) { fail Refusal.not_held(@lock.held) }
+  @require_lock()
   @post(kept)
   @shrink_to(kept)
 }
 
-// A save doesn't need this, since its merge refuses to overwrite what it hasn't seen.
 fn Session.require_lock(self) {
   if not @lock.is_in_force() { fail Refusal.lock_lost }
 }
@@ -227,6 +228,8 @@ pub fn Session.save(edit self) {
     last log_format.decode returned found and territory.permits(@lock.held, found, @draft.base)
   }
 
+  // If the lock file was replaced, the same depths are held in the new one until this returns.
+  _stand_in: DepthLock? = if @lock.is_in_force() { none } else { lock_depths(@hole, @lock.held) }
   @draft = Draft.of(@hole.save(@draft))
 }
 
