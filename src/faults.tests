@@ -1,4 +1,5 @@
 // Races, crashes and failing disks, with the real main on a simulated machine.
+import io
 import sim
 import tasks
 import server/scenarios {
@@ -223,5 +224,23 @@ test "nor can it put its card over that of the session that has its seat now" wi
     said = ask(ann, "narrow 0 10")
     expect claims() == ["40.00 50.00 bob"]
     expect said.contains("the lock file was removed")
+  })
+}
+
+// Moves the hole h aside, and gives its name to a new hole.
+fn swap_holes() {
+  expect run_command("init other").exit_code == 0
+  io.rename("h", "aside")
+  io.rename("other", "h")
+}
+
+test "a session doesn't save into another hole that has been given its hole's name" with scenarios {
+  with_hole(() => {
+    ann = start_session("30 40")
+    expect ask(ann, "add 30 40 clay") == ""
+    swap_holes()
+    said = ask(ann, "save")
+    expect saved() == ["nothing is logged"]
+    expect said.contains("the hole's folder was moved or replaced")
   })
 }
