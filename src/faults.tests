@@ -244,3 +244,20 @@ test "a session doesn't save into another hole that has been given its hole's na
     expect said.contains("the hole's folder was moved or replaced")
   })
 }
+
+test "no command takes another hole for its own, and the edits last until that's back"
+    with scenarios {
+  with_hole(() => {
+    ann = start_session("20 50")
+    (line, count) = each(("add 30 40 clay", 5), ("remove 45", 3))
+    _ = ask(ann, line)
+    swap_holes()
+    said = ask(ann, each("save", "chart", "who", "split 25", "widen 0 50"))
+    expect saved() == ["nothing is logged"] and claims() == []
+    expect said == "corelog: the hole's folder was moved or replaced; put it back to go on"
+
+    io.rename("h", "other")
+    io.rename("aside", "h")
+    expect ask(ann, "save") == "saved" and saved().size == count
+  })
+}
