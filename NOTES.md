@@ -30,6 +30,7 @@
 - If log.csv is changed by hand under an unsaved edit, that session can't edit or save until it's changed back, or the session reverts. That covers the entries that the edit replaces, a new entry in the way of one that it adds, a new sample over rock that it changes, and a new interval against a boundary that it moves. Other changes are merged.
 - A log.csv with any other columns is refused, since a save would drop them.
 - If depths.lock is removed or replaced, open sessions can't edit, widen or narrow. `init` makes a new one, and they can then save while nobody holds any of their depths in it. What later sessions save then counts as a change by hand.
+- If a hole's name comes to lead to another folder, or to none, its open sessions keep their edits, but can't edit or save until the folder is put back.
 - A hole has no total depth. The chart ends at the deepest depth that's logged or claimed, and gives everything at least one row, so it may be taller than `--rows`.
 - A lock that another program takes on depths.lock keeps sessions out, but has no name, so it isn't in `who` or the chart. One that runs to the end of the file keeps them out of every depth.
 - A hole has room for 65,536 sessions at once.

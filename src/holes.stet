@@ -1,5 +1,6 @@
 // The folder that holds one drill hole's files.
 import io
+import system { Stat }
 import ./drafts { Draft }
 import ./log_format
 import ./logs { CoreLog }
@@ -11,6 +12,8 @@ fn Hole.log_file(self) -> Path { "{@folder}/log.csv" }
 pub fn Hole.lock_file(self) -> Path { "{@folder}/depths.lock" }
 
 pub fn Hole.cards_folder(self) -> Path { "{@folder}/sessions" }
+
+pub fn Hole.stat(self) -> Stat? { io.stat(@folder) }
 
 // Makes whatever is missing. A log that's already there is checked and kept.
 pub fn Hole.set_up(self) {

@@ -111,11 +111,11 @@ fn answer(edit session: Session, line: [u8]) -> Bool {
     }
     :chart(window) => {
       session.catch_up()
-      cards = roster.active(session.hole)
+      cards = session.cards()
       (from, to) = (window?.top else 0, window?.bottom)
       io.write_stdout(charts.draw(session.draft.log, cards, from, to, charts.usual_rows))
     }
-    :who => io.write_stdout(listings.cards(roster.active(session.hole)))
+    :who => io.write_stdout(listings.cards(session.cards()))
     :save => {
       session.save()
       say("saved")

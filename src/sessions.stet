@@ -1,4 +1,5 @@
 // One geologist's claim on a stretch of a hole, and their work in it.
+import system { Stat }
 import ./depth_locks { DepthLock, Taken }
 import ./depths { Stretch }
 import ./drafts { Draft }
@@ -9,7 +10,13 @@ import ./logs { Entry, Label }
 import ./roster { Card, Seat }
 import ./territory
 
-pub type Session { pub readonly hole: Hole, lock: DepthLock, seat: Seat, pub readonly draft: Draft }
+pub type Session {
+  hole: Hole,
+  folder: Stat,  // what the hole's name led to when the session began
+  lock: DepthLock,
+  seat: Seat,
+  pub readonly draft: Draft,
+}
   // Whatever a save would add or remove lies in the depths that are locked. So do both sides of
   // each boundary that it would move, and all of each sample that it would change.
   claim @draft.stays_within(@lock.held)
@@ -32,7 +39,12 @@ spec fn keeps_edits(earlier: Draft, draft: Draft) -> Bool {
       and every entry: Entry { not draft.has_edited(entry) })
 }
 
-pub type Refusal = out_of_reach(held: Stretch) | not_held(held: Stretch) | unsaved | lock_lost
+pub type Refusal =
+  | out_of_reach(held: Stretch)
+  | not_held(held: Stretch)
+  | unsaved
+  | lock_lost
+  | hole_moved
 
 pub Refusal is Shown {
   fn text(self) -> Text {
@@ -40,6 +52,7 @@ pub Refusal is Shown {
       :out_of_reach(held) => "that's outside your claim on {held}; widen it first"
       :not_held(held) => "a claim on {held} can only narrow to depths inside it"
       :lock_lost => "the lock file was removed or replaced; run init, save, and start a new session"
+      :hole_moved => "the hole's folder was moved or replaced; put it back to go on"
       :unsaved => "there are unsaved edits; save or revert them first"
     }
   }
@@ -77,12 +90,19 @@ pub fn Session.open(hole: Hole, name: Label, wanted: Stretch) -> Session {
 
   // The log is read after the lock is taken, so it has all that the last holder saved.
   lock = lock_depths(hole, wanted)
+  folder = hole.stat() else fail Refusal.hole_moved
   draft = Draft.of(hole.read_log())
   roster.require_seats(hole)
-  Session { hole, lock, seat: Seat.occupy(hole, name, wanted), draft }
+  Session { hole, folder, lock, seat: Seat.occupy(hole, name, wanted), draft }
 }
 
 pub fn Session.held(self) -> Stretch { @lock.held }
+
+// Who holds what in this session's hole.
+pub fn Session.cards(self) -> List<Card> {
+  @require_hole()
+  roster.active(@hole)
+}
 
 // Makes the edit, and widens the claim first if it has to.
 pub fn Session.make(edit self, action: Edit) {
@@ -178,7 +198,13 @@ pub fn Session.narrow(edit self, kept: Stretch) {
   @shrink_to(kept)
 }
 
+// The hole's name may lead to another hole by now, as when a link is pointed at the next one.
+fn Session.require_hole(self) {
+  if @hole.stat() is not some(named) or not named.is_same_file(@folder) { fail Refusal.hole_moved }
+}
+
 fn Session.require_lock(self) {
+  @require_hole()
   if not @lock.is_in_force() { fail Refusal.lock_lost }
 }
 
@@ -228,6 +254,8 @@ pub fn Session.save(edit self) {
     last log_format.decode returned found and territory.permits(@lock.held, found, @draft.base)
   }
 
+  @require_hole()
+
   // If the lock file was replaced, the same depths are held in the new one until this returns.
   _stand_in: DepthLock? = if @lock.is_in_force() { none } else { lock_depths(@hole, @lock.held) }
   @draft = Draft.of(@hole.save(@draft))
@@ -241,5 +269,6 @@ pub fn Session.revert(edit self) {
 pub fn Session.catch_up(edit self) {
   claim keeps_edits(old @draft, @draft)
 
+  @require_hole()
   @draft.catch_up(@hole.read_log())
 }
