@@ -76,14 +76,27 @@ spec fn Edit.has_boundary_after(self, log: CoreLog, depth: Depth) -> Bool {
   }
 }
 
+// Whether the edit may add or remove this entry. Labels can't say, since neighbors may share one.
+spec fn Edit.may_change(self, entry: Entry) -> Bool {
+  match self {
+    :add(added) => entry == added
+    :remove(kind, at) => entry.kind == kind and entry.stretch.has(at)
+    :resample(at, to) => entry.kind is :sample and (entry.stretch.has(at) or entry.stretch == to)
+    else => entry.kind is :rock
+  }
+}
+
 // Whether `edited` is `log` with this edit made, and nothing else changed.
 pub spec fn Edit.turns(self, log: CoreLog, edited: CoreLog) -> Bool {
-  every depth: Depth {
-    edited.label_at(:rock, depth) == @label_after(log, :rock, depth)
-      and edited.label_at(:sample, depth) == @label_after(log, :sample, depth)
-      and (self is :add(_) | :remove(_, _)
-        or edited.has_boundary(depth) == @has_boundary_after(log, depth))
-  }
+  (every entry: Entry {
+    edited.entries.has(entry) == log.entries.has(entry) or @may_change(entry)
+  })
+    and every depth: Depth {
+      edited.label_at(:rock, depth) == @label_after(log, :rock, depth)
+        and edited.label_at(:sample, depth) == @label_after(log, :sample, depth)
+        and (self is :add(_) | :remove(_, _)
+          or edited.has_boundary(depth) == @has_boundary_after(log, depth))
+    }
 }
 
 // Works out what the edit would remove and add. `CoreLog.after` checks that the additions fit.
