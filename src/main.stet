@@ -2,6 +2,7 @@ import cli
 import io
 import system { Disk }
 import ./charts
+import ./depth_locks
 import ./depths { Depth, Stretch }
 import ./drafts { Draft }
 import ./holes { Hole }
@@ -13,6 +14,14 @@ import ./sessions { Blocked, Session }
 
 // Every edit goes through the method that locks its depths and reads the log again.
 claim never uses Draft.apply except [Session.make]
+
+// Nobody waits for depths. After a refusal no lock is tried until another line has been read, and
+// the only sleeps are for a turn at writing the log.
+claim before depth_locks.lock_bytes(_, _) {
+  after depth_locks.lock_bytes(_, _) failed _ { io.read_stdin_line returned _ }
+}
+
+claim never uses Timer except [io.update, io.save_new]
 
 // Only a session's save replaces the log. The rest is for a new hole, the locks and the cards.
 claim never uses Hole.save except [Session.save]
