@@ -1,8 +1,7 @@
 import cli
 import io
-import system { Disk }
 import ./charts
-import ./depth_locks
+import ./depth_locks { DepthLock }
 import ./depths { Depth, Stretch }
 import ./drafts { Draft }
 import ./holes { Hole }
@@ -24,6 +23,7 @@ claim before depth_locks.lock_bytes(_, _) {
 claim never uses Timer except [io.update, io.save_new]
 
 // Only a session's save replaces the log. The rest is for a new hole, the locks and the cards.
+// So only a narrowing unlocks depths.
 claim never uses Hole.save except [Session.save]
 
 claim never uses files except [
@@ -31,7 +31,8 @@ claim never uses files except [
   Hole.save,
   Hole.set_up,
   io.open_to_write,
-  Disk.lock,
+  depth_locks.lock_bytes,
+  DepthLock.narrow,
   Seat.occupy,
   Seat.post,
 ]

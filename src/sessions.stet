@@ -84,6 +84,8 @@ fn lock_depths(hole: Hole, wanted: Stretch) -> DepthLock {
 pub fn Session.open(hole: Hole, name: Label, wanted: Stretch) -> Session {
   claim never uses Timer
   claim depth_locks.lock_bytes.calls.size <= 1
+  claim before DepthLock.acquire(path, _) { path == hole.lock_file() }
+  claim if succeeds { result.hole == hole }
   claim if succeeds {
     result.lock.held == wanted and result.seat.card.held == wanted
   }
