@@ -89,10 +89,16 @@ fn answer(edit session: Session, line: [u8]) -> Bool {
   claim if succeeds and requests.parse(line) returns some(request) {
     match request {
       :change(action) => Session.make(_, action) returned _
+      :widen(more) => Session.widen(_, more) returned _
+      :narrow(kept) => Session.narrow(_, kept) returned _
       :save => Session.save returned _
+      :revert => Session.revert returned _
       else => true
     }
   }
+
+  // No line that's accepted ends a session that has unsaved edits.
+  claim if succeeds and result { not session.draft.has_edits() }
 
   claim before say(said) { said != "saved" or Session.save returned _ }
 
