@@ -92,6 +92,20 @@ test "after a save fails at any sync, the session can go on and lose nothing" wi
   })
 }
 
+test "a save that's tried again is durable, even if it finds nothing left to write" with scenarios {
+  with_hole(() => {
+    ann = start_session("0 10")
+    expect ask(ann, "split 4") == ""
+    set_disk_fault(:error_after(1))
+    expect ask(ann, "save") != "saved" and saved().size == 5
+    set_disk_fault(:ok)
+    expect ask(ann, "save") == "saved"
+
+    power_loss()
+    expect saved().size == 5
+  })
+}
+
 test "a session that's stopped at any point never keeps another waiting for long" with scenarios {
   with_hole(() => {
     operation = each(1..=80)
