@@ -22,3 +22,8 @@ pub fn cards(listed: [Card]) -> Text {
 fn card_row(card: Card) -> List<Text> {
   ["{card.held.top}", "{card.held.bottom}", card.name, "process {card.pid}"]
 }
+
+pub fn unsaved(lines: [Text]) -> Text {
+  if lines.is_empty() { return "nothing is unsaved\n" }
+  "{lines.join("\n")}\n"
+}

@@ -190,6 +190,20 @@ fn any_edit(edit rng: random.Rng, held: Stretch) -> Edit {
   }
 }
 
+fn line_for(action: Edit) -> Text {
+  match action {
+    :add(Entry { kind, stretch, label }) =>
+      "{if kind is :rock { "add" } else { "sample" }} {stretch.top} {stretch.bottom} {label}"
+    :remove(kind, at) => "{if kind is :rock { "remove" } else { "unsample" }} {at}"
+    :relabel(at, label) => "relabel {at} {label}"
+    :split(at) => "split {at}"
+    :join(at, some(label)) => "join {at} {label}"
+    :join(at, none) => "join {at}"
+    :move(at, to) => "move {at} {to}"
+    :resample(at, to) => "resample {at} {to.top} {to.bottom}"
+  }
+}
+
 // A depth in the stretch or at its bottom, in centimeters.
 fn inside(edit rng: random.Rng, held: Stretch) -> Int {
   min(held.top.units + rng.below(held.centimeters() + 1), length - 1)
@@ -227,7 +241,7 @@ test "sessions agree with a model that has a cell for each centimeter" (seed: u6
         }
         else => {
           action = any_edit(edit rng, session.held())
-          expect did_work(() => session.make(action)) == model.make(who, action)
+          expect did_work(() => session.make(action, line_for(action))) == model.make(who, action)
         }
       }
 

@@ -88,7 +88,7 @@ fn answer(edit session: Session, line: [u8]) -> Bool {
   // A line that isn't refused has been carried out, and "saved" is never said before it's true.
   claim if succeeds and requests.parse(line) returns some(request) {
     match request {
-      :change(action) => Session.make(_, action) returned _
+      :change(action) => Session.make(_, action, _) returned _
       :widen(more) => Session.widen(_, more) returned _
       :narrow(kept) => Session.narrow(_, kept) returned _
       :save => Session.save returned _
@@ -108,7 +108,7 @@ fn answer(edit session: Session, line: [u8]) -> Bool {
   request = requests.parse(line) else return false
   held = session.held()
   match request {
-    :change(action) => session.make(action)
+    :change(action) => session.make(action, requests.single_spaced(line))
     :widen(more) => session.widen(more)
     :narrow(kept) => session.narrow(kept)
     :show => {
@@ -122,6 +122,7 @@ fn answer(edit session: Session, line: [u8]) -> Bool {
       io.write_stdout(charts.draw(session.draft.log, cards, from, to, charts.usual_rows))
     }
     :who => io.write_stdout(listings.cards(session.cards()))
+    :unsaved => io.write_stdout(listings.unsaved(session.unsaved_lines))
     :save => {
       session.save()
       say("saved")

@@ -10,6 +10,7 @@ pub type Request =
   | show
   | chart(Stretch?)
   | who
+  | unsaved
   | save
   | revert
   | help
@@ -30,6 +31,7 @@ pub const help = """
   show                  list what's in your claim, with your edits
   chart [FROM TO]       draw the hole, with your edits and everybody's claims
   who                   list who holds which depths
+  unsaved               list your unsaved edits, as lines that can be typed again
   save                  merge your edits into the log
   revert                drop your unsaved edits
   quit                  give up your claim
@@ -81,6 +83,7 @@ pub fn parse(line: [u8]) -> Request? {
     ["chart"] => :chart(none)
     ["chart", top, bottom] => :chart(stretch(top, bottom))
     ["who"] => :who
+    ["unsaved"] => :unsaved
     ["save"] => :save
     ["revert"] => :revert
     ["quit"] => :quit
@@ -88,6 +91,8 @@ pub fn parse(line: [u8]) -> Request? {
     else => fail misuse_of(command)
   }
 }
+
+pub fn single_spaced(line: [u8]) -> Text { line.utf8_lossy().words().list().join(" ") }
 
 fn misuse_of(command: Str) -> Unreadable {
   line =

@@ -6,7 +6,7 @@ import ./drafts { Draft }
 import ./edits { Edit }
 import ./holes { Hole }
 import ./log_format
-import ./logs { Entry, Label }
+import ./logs { CoreLog, Entry, Label }
 import ./roster { Card, Seat }
 import ./territory
 
@@ -16,7 +16,10 @@ pub type Session {
   lock: DepthLock,
   seat: Seat,
   pub readonly draft: Draft,
+  pub readonly unsaved_lines: List<Text> = [],  // the lines that made the draft's edits, in order
 }
+  claim @unsaved_lines.is_empty() == not @draft.has_edits()
+
   // Whatever a save would add or remove lies in the depths that are locked. So do both sides of
   // each boundary that it would move, and all of each sample that it would change.
   claim @draft.stays_within(@lock.held)
@@ -106,8 +109,8 @@ pub fn Session.cards(self) -> List<Card> {
   roster.active(@hole)
 }
 
-// Makes the edit, and widens the claim first if it has to.
-pub fn Session.make(edit self, action: Edit) {
+// Makes the edit that `line` asks for, and widens the claim first if it has to.
+pub fn Session.make(edit self, action: Edit, line: Str) {
   // It never sleeps or spins to try a lock again.
   claim never uses Timer
   claim before depth_locks.lock_bytes(_, _) { depth_locks.lock_bytes never failed }
@@ -140,7 +143,7 @@ pub fn Session.make(edit self, action: Edit) {
   held = @lock.held
   if not action.touches(held) { fail Refusal.out_of_reach(held) }
 
-  @widen_to_make(action) catch e {
+  @widen_to_make(action, line) catch e {
     @shrink_to(held)
     fail e
   }
@@ -148,7 +151,7 @@ pub fn Session.make(edit self, action: Edit) {
 
 // Others may change the depths that an edit needs until they're locked. So after each widening the
 // log is read again, and the edit is worked out afresh.
-fn Session.widen_to_make(edit self, action: Edit) {
+fn Session.widen_to_make(edit self, action: Edit, line: Str) {
   claim @lock.held.covers(old @lock.held)
   claim if fails { @draft.stays_within(old @lock.held) }
   claim if fails { keeps_edits(old @draft, @draft) }
@@ -162,6 +165,7 @@ fn Session.widen_to_make(edit self, action: Edit) {
       :applied => {
         @post(@lock.held)
         @draft = edited
+        if @draft.has_edits() { @unsaved_lines.push(line) } else { @unsaved_lines.clear() }
         return
       }
       :needs(wider) => @grow_to(wider)
@@ -260,12 +264,17 @@ pub fn Session.save(edit self) {
 
   // If the lock file was replaced, the same depths are held in the new one until this returns.
   _stand_in: DepthLock? = if @lock.is_in_force() { none } else { lock_depths(@hole, @lock.held) }
-  @draft = Draft.of(@hole.save(@draft))
+  @start_from(@hole.save(@draft))
 }
 
 pub fn Session.revert(edit self) {
-  @draft = Draft.of(@draft.base)
+  @start_from(@draft.base)
   @catch_up()
+}
+
+fn Session.start_from(edit self, take saved: CoreLog) {
+  @draft = Draft.of(saved)
+  @unsaved_lines.clear()
 }
 
 pub fn Session.catch_up(edit self) {
@@ -273,4 +282,7 @@ pub fn Session.catch_up(edit self) {
 
   @require_hole()
   @draft.catch_up(@hole.read_log())
+
+  // The file may turn out to have the edits already.
+  if not @draft.has_edits() { @unsaved_lines.clear() }
 }
