@@ -8,6 +8,7 @@ import ./depths { Depth, Meters, Stretch }
 import ./edits { Edit }
 import ./holes { Hole }
 import ./logs { Entry, Kind, Label }
+import ./requests
 import ./sessions { Session }
 
 with Fs, Disk, FileInfo, FileControl = FakeDisk.new()
@@ -259,13 +260,28 @@ test "sessions agree with a model that has a cell for each centimeter" (seed: u6
 
     // Now and then a session dies, with whatever it hasn't saved.
     if rng.below(8) == 0 {
-      open[who] = none
+      if open[who].take() is some(session) { end_and_replay(hole, session) }
       model.revert(who)
       for at in model.cells_of(who) { model.owners[at] = none }
     }
 
     expect as_runs(hole.read_log().entries) == runs(model.saved)
   }
+}
+
+// Others may have saved since the edits were made, and may hold the depths on either side.
+fn end_and_replay(hole: Hole, take session: Session) {
+  (held, lines) = (session.held(), copy session.unsaved_lines)
+  wanted = session.draft.merged_into(hole.read_log())
+  _ = take session
+
+  var next = Session.open(hole, "somebody", held)
+  for line in lines {
+    some(:change(action)) = requests.parse(line) else panic("that isn't an edit")
+    next.make(action, line)
+  }
+
+  expect next.draft.log == wanted and next.held() == held
 }
 
 fn did_work<E>(action: fn() fails E) -> Bool {
