@@ -28,6 +28,7 @@
 - Sample tags aren't checked, so two may be the same. A sample is picked by its depth.
 - `narrow` and `quit` are refused while there are unsaved edits. The end of input drops them, though a terminal asks for a second Ctrl-D. Ctrl-C, a hangup or a kill drops them at once.
 - The list of unsaved edits has the edit lines that were accepted since the session last had nothing unsaved, oldest first. Each has its words as they were typed, with single spaces between. It's never written to a file of its own.
+- The list leaves out a move that goes nowhere at an end of the claim, such as `move 30 30`. It changes nothing, and could need a neighbor's depths when it's typed again, against rule 9.
 - `unsaved` prints that list, or `nothing is unsaved`. It changes nothing, and works whatever has become of the hole's files.
 - A script that stops says at which line, counting from 1, with blank lines and comments. That's never said at a terminal or with `--keep-going`.
 - A claim doesn't begin, widen or narrow unless its name can be written in `sessions/`, so a full disk refuses those. `quit` still gives it up.

@@ -165,12 +165,23 @@ fn Session.widen_to_make(edit self, action: Edit, line: Str) {
       :applied => {
         @post(@lock.held)
         @draft = edited
-        if @draft.has_edits() { @unsaved_lines.push(line) } else { @unsaved_lines.clear() }
+        if not @draft.has_edits() {
+          @unsaved_lines.clear()
+        } else if not is_idle_at_edge(action, @lock.held) {
+          @unsaved_lines.push(line)
+        }
+
         return
       }
       :needs(wider) => @grow_to(wider)
     }
   }
+}
+
+// A move that goes nowhere doesn't claim the gap beyond its boundary. If a neighbor logged rock
+// there, the same line would need their depths, and would stop a replay of the list.
+fn is_idle_at_edge(action: Edit, held: Stretch) -> Bool {
+  action is :move(at, to) and at == to and at > 0 and (at == held.top or at == held.bottom)
 }
 
 pub fn Session.widen(edit self, more: Stretch) {

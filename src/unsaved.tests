@@ -102,3 +102,17 @@ test "after a conflict, the lines that are still wanted can be pasted back" with
     expect saved()[3..5] == ["rock 30.00 34.00 clay", "rock 34.00 40.00 tuff"]
   })
 }
+
+test "the list can be replayed whatever a neighbor has logged since" with scenarios {
+  with_hole(() => {
+    ann = start_session("20 30")
+    listed = ask(ann, "split 25\nmove 25 25\nmove 30 30\nunsaved")
+    ann.signal(:kill)
+    bob = start_session("30 40")
+    expect ask(bob, "add 30 40 clay\nsave") == "saved"
+
+    expect run_command("edit h 20 30", input: "{listed}\nsave\n")
+      == CommandResult { stdout: "holding 20.00-30.00\nsaved\n" }
+    expect listed == "split 25\nmove 25 25"
+  })
+}
