@@ -1,6 +1,8 @@
 // The list of unsaved edits, with the real main on a simulated machine.
 import io
-import server/scenarios { CommandResult, remove_file, run_command, set_disk_fault, write_file }
+import server/scenarios {
+  CommandResult, remove_file, run_command, set_disk_fault, start_command, write_file,
+}
 import ./scenes { ask, first_log, saved, start_session, with_hole }
 
 test "unsaved lists each accepted edit as it was typed, and no other line" with scenarios {
@@ -114,5 +116,42 @@ test "the list can be replayed whatever a neighbor has logged since" with scenar
     expect run_command("edit h 20 30", input: "{listed}\nsave\n")
       == CommandResult { stdout: "holding 20.00-30.00\nsaved\n" }
     expect listed == "split 25\nmove 25 25"
+  })
+}
+
+test "a script that stops says where, and lists what it dropped" with scenarios {
+  with_hole(() => {
+    script = """
+      add 0 12 laterite
+      save
+      add 12 30 saprolite
+      add 30 34 clay
+      ad 34 60 basalt
+      save
+      """
+
+    expect run_command("init DH1").exit_code == 0
+    expect run_command("edit DH1 0 60", input: script) == CommandResult {
+      exit_code: 1,
+      stdout: "holding 0.00-60.00\nsaved\n",
+      stderr: """
+        corelog: there's no command called ad; try help
+        corelog: stopped at line 5
+        corelog: the unsaved edits were dropped
+        add 12 30 saprolite
+        add 30 34 clay
+
+        """,
+    }
+  })
+}
+
+test "Ctrl-C at a terminal lists what it dropped" with scenarios {
+  with_hole(() => {
+    ann = start_command("edit h 0 10", has_terminal: true)
+    _ = ask(ann, "split 4")
+    ann.signal(:int)
+    expect ann.wait_for_exit(100ms) == 130
+    expect "{ann.stdout()}{ann.stderr()}".ends_with("the unsaved edits were dropped\nsplit 4\n")
   })
 }
