@@ -1,7 +1,7 @@
 // Reads a session's requests from standard input, and answers them.
 import io
 import system
-import unix { Terminal }
+import unix { Stderr, Terminal }
 import ./charts
 import ./depth_locks { DepthLock }
 import ./holes { SaveIsBusy }
@@ -26,6 +26,11 @@ pub fn report(ending: Ending, message: Str) -> Ending {
 // A script stops at its first refusal unless `keep_going` is set, since the lines after that one
 // were written for a log that it had changed. Either way, its exit code is that refusal's.
 pub fn converse(edit session: Session, keep_going: Bool) -> Ending {
+  // However it ends, even by a failure, the edits that are left have been listed.
+  claim if session.draft.has_edits() {
+    last Stderr.write(listed) returned _ and listed == listings.unsaved(session.unsaved_lines).bytes
+  }
+
   // Edits are only dropped, and depths only given up, when the latest line asks for that.
   claim before Session.revert(_) { last requests.parse returned some(:revert) }
   claim before Session.narrow(_, kept) {

@@ -155,3 +155,69 @@ test "Ctrl-C at a terminal lists what it dropped" with scenarios {
     expect "{ann.stdout()}{ann.stderr()}".ends_with("the unsaved edits were dropped\nsplit 4\n")
   })
 }
+
+type Mode = script | keep_going | terminal
+type Way = refusal | end_of_input | closed_output | ctrl_c | terminated
+
+test "however a session ends, it lists what's unsaved and nothing else" with scenarios {
+  with_hole(() => {
+    (mode, way, has_edits) = (each(Mode.all), each(Way.all), each(true, false))
+    ann = start_command(
+      if mode is :keep_going { "edit h 0 10 --keep-going" } else { "edit h 0 10" },
+      has_piped_output: mode is :terminal,
+      has_terminal: mode is :terminal,
+    )
+
+    _ = ask(
+      ann,
+      "split 2\nsave\n\n# tray 9\nsplit  4\n{if has_edits { "split 6" } else { "join 4" }}",
+    )
+    match way {
+      :refusal => _ = ask(ann, "split 2")
+      :end_of_input => {}
+      :closed_output => {
+        ann.close_output()
+        _ = ask(ann, "show")
+      }
+      :ctrl_c => ann.signal(:int)
+      :terminated => ann.signal(:term)
+    }
+
+    // Only a script ends at a refusal, and --keep-going carries on past a closed output too.
+    is_over = match way {
+      :refusal => mode is :script
+      :end_of_input => false
+      :closed_output => mode is not :keep_going
+      :ctrl_c | :terminated => true
+    }
+
+    expect (ann.wait_for_exit(100ms) is not none) == is_over
+    ann.close_input()
+    expect ann.wait_for_exit(100ms) == match way {
+      :refusal => if has_edits or mode is not :terminal { 1 } else { 0 }
+      :end_of_input => if has_edits { 1 } else { 0 }
+      :closed_output => 2
+      :ctrl_c => 130
+      :terminated => 143
+    }
+
+    closed = "corelog: \"standard output\": it's closed\n"
+    var said = match way {
+      :refusal => "corelog: there's already a boundary at 2.00\n"
+      // The prompt fails too.
+      :closed_output => closed.repeat(if mode is :terminal { 2 } else { 1 })
+      else => ""
+    }
+
+    if mode is :script and way is :refusal | :closed_output {
+      said.add("corelog: stopped at line 7\n")
+    }
+
+    if has_edits {
+      said.add("corelog: the unsaved edits were dropped\nsplit 4\nsplit 6\n")
+    }
+
+    expect ann.stderr() == said
+    expect saved().size == 5
+  })
+}
