@@ -1,5 +1,6 @@
 import cli
 import io
+import sockets
 import ./charts
 import ./depth_locks { DepthLock }
 import ./depths { Depth, Stretch }
@@ -82,10 +83,19 @@ fn run(command: Command) -> Ending {
   :done
 }
 
+// After a signal, a session has this long to list its edits, in case nobody is reading them.
+const time_to_list = 5s
+
 fn edit_hole(hole: Hole, editing: Editing) -> Ending {
   name = editing.name else login_name() else "somebody"
   var session = Session.open(hole, name, Stretch { top: editing.from, bottom: editing.to })
-  prompt.converse(edit session, editing.keep_going)
+  (ending, received) = sockets.until_signal(
+    [:int, :term],
+    time_to_list,
+    () => prompt.converse(edit session, editing.keep_going),
+  )
+  if received is some(signal) { Signals.exit_with_signal(signal) }
+  ending
 }
 
 fn login_name() -> Label? { Label.of("{try Env.get("USER")}") }

@@ -1,6 +1,7 @@
 // Reads a session's requests from standard input, and answers them.
 import io
 import system
+import tasks
 import unix { Stderr, Terminal }
 import ./charts
 import ./depth_locks { DepthLock }
@@ -23,14 +24,29 @@ pub fn report(ending: Ending, message: Str) -> Ending {
   ending
 }
 
-// A script stops at its first refusal unless `keep_going` is set, since the lines after that one
-// were written for a log that it had changed. Either way, its exit code is that refusal's.
+// Runs the session until its input ends, it stops or its task is canceled.
 pub fn converse(edit session: Session, keep_going: Bool) -> Ending {
   // However it ends, even by a failure, the edits that are left have been listed.
   claim if session.draft.has_edits() {
     last Stderr.write(listed) returned _ and listed == listings.unsaved(session.unsaved_lines).bytes
   }
 
+  ending = answer_lines(edit session, keep_going) catch e {
+    if tasks.is_canceled() { :done } else { report(:file_trouble, "{e}") }
+  }
+
+  if not session.draft.has_edits() { return ending }
+
+  dropped = report(:refused, "the unsaved edits were dropped")
+
+  // If this fails, there's nowhere left to say so.
+  _ = Stderr.write(listings.unsaved(session.unsaved_lines))
+  if ending is :done { dropped } else { ending }
+}
+
+// A script stops at its first refusal unless `keep_going` is set, since the lines after that one
+// were written for a log that it had changed. Either way, its exit code is that refusal's.
+fn answer_lines(edit session: Session, keep_going: Bool) -> Ending {
   // Edits are only dropped, and depths only given up, when the latest line asks for that.
   claim before Session.revert(_) { last requests.parse returned some(:revert) }
   claim before Session.narrow(_, kept) {
@@ -38,11 +54,14 @@ pub fn converse(edit session: Session, keep_going: Bool) -> Ending {
   }
 
   is_typed = Terminal.is_terminal(:input)
-  var first_refusal: Ending? = none
+  var first_refusal: Ending? = none, line_number = 0
   say("holding {session.held()}")
   loop {
     line = (if is_typed { read_typed_line(session) } else { read_line() }) else break
+    line_number += 1
     is_last = answer(edit session, line) catch e {
+      // A line that a signal cut short wasn't refused.
+      if tasks.is_canceled() { break }
       ending = match e {
         io.Error(_) | Damaged(_) => report(:file_trouble, "{e}")
         Blocked(_) | SaveIsBusy(_) => report(:busy, "{e}")
@@ -50,7 +69,7 @@ pub fn converse(edit session: Session, keep_going: Bool) -> Ending {
       }
 
       if is_typed { continue }
-      if not keep_going { return ending }
+      if not keep_going { return report(ending, "stopped at line {line_number}") }
       first_refusal = first_refusal else ending
       continue
     }
@@ -58,13 +77,7 @@ pub fn converse(edit session: Session, keep_going: Bool) -> Ending {
     if is_last { break }
   }
 
-  last: Ending = if session.draft.has_edits() {
-    report(:refused, "the unsaved edits were dropped")
-  } else {
-    :done
-  }
-
-  first_refusal else last
+  first_refusal else :done
 }
 
 // An `io.Reader` wouldn't do, since a terminal can be read again after Ctrl-D.

@@ -40,14 +40,17 @@ test "quit doesn't drop unsaved edits, but revert does" with scenarios {
 test "a script that's refused, or doesn't save, changes nothing and fails" with scenarios {
   with_hole(() => {
     (input, message) = each(
-      ("split 4\nsplit 4\nsave\n", "there's already a boundary at 4.00"),
-      ("split 4\n", "the unsaved edits were dropped"),
+      (
+        "split 4\nsplit 4\nsave\n",
+        "corelog: there's already a boundary at 4.00\ncorelog: stopped at line 2\n",
+      ),
+      ("split 4\n", ""),
     )
 
     expect run_command("edit h 0 10", input: input) == CommandResult {
       exit_code: 1,
       stdout: "holding 0.00-10.00\n",
-      stderr: "corelog: {message}\n",
+      stderr: "{message}corelog: the unsaved edits were dropped\nsplit 4\n",
     }
 
     expect read_file("h/log.csv") == first_log

@@ -1,7 +1,9 @@
 // The list of unsaved edits, with the real main on a simulated machine.
 import io
+import sim
 import server/scenarios {
-  CommandResult, remove_file, run_command, set_disk_fault, start_command, write_file,
+  CommandResult, power_loss, read_file, remove_file, run_command, set_disk_fault, start_command,
+  write_file,
 }
 import ./scenes { ask, first_log, saved, start_session, with_hole }
 
@@ -219,5 +221,50 @@ test "however a session ends, it lists what's unsaved and nothing else" with sce
 
     expect ann.stderr() == said
     expect saved().size == 5
+  })
+}
+
+test "whenever a signal comes, each edit that was made is either saved or listed" with scenarios {
+  with_hole(() => {
+    ann = start_session("0 10")
+    expect ask(ann, "split 4") == ""
+    operation = each(1..=80)
+    (_, signaled) = sim.pause_at_file_operation(
+      operation,
+      10ms,
+      () => ask(ann, "move 10 12\nsave"),
+      _ => ann.signal(:term),
+    )
+
+    if signaled is not none { expect ann.exit_code() == 143 }
+    if operation == 80 { expect signaled is none }  // So no operation was left out.
+    dropped = "corelog: the unsaved edits were dropped\nsplit 4\n"
+    if read_file("h/log.csv") == first_log {
+      expect ann.stderr() == dropped or ann.stderr() == "{dropped}move 10 12\n"
+    } else {
+      power_loss()
+      expect ann.stderr() == "" and saved()[1] == "rock 4.00 12.00 sand"
+    }
+  })
+}
+
+test "a signal doesn't wait for a save's turn" with scenarios {
+  with_hole(() => {
+    operation = each(1..=80)
+    (_, tried) = sim.pause_at_file_operation(
+      operation,
+      1h,
+      () => run_command("edit h 40 50", input: "split 45\nsave\n"),
+      _ => {
+        ann = start_session("0 10")
+        said = ask(ann, "split 4\nsave")
+        ann.signal(:int)
+        expect ann.wait_for_exit(100ms) == 130
+        expect ann.stderr()
+          == if said == "saved" { "" } else { "corelog: the unsaved edits were dropped\nsplit 4\n" }
+      },
+    )
+
+    if operation == 80 { expect tried is none }  // So no operation was left out.
   })
 }

@@ -5,7 +5,9 @@ import os
 import pty
 import signal
 import subprocess
+import time
 from concurrent.futures import ThreadPoolExecutor
+from itertools import product
 
 PROGRAM = os.environ["PROGRAM"]
 
@@ -134,6 +136,67 @@ def one_ctrl_d_drops_no_edits():
         assert result.returncode == code and len(saved(hole)) == count, result
 
 
+DROPPED = "corelog: the unsaved edits were dropped\n"
+
+
+def start(hole, stdin, *options):
+    return subprocess.Popen(
+        [PROGRAM, "edit", hole, "0", "10", *options],
+        stdin=stdin, stdout=subprocess.PIPE, stderr=subprocess.PIPE, text=True,
+    )
+
+
+def ctrl_c_lists_the_edits():
+    new_hole("ctrl_c", 1)
+    pid, keyboard = pty.fork()
+    if pid == 0:
+        signal.signal(signal.SIGINT, signal.SIG_DFL)
+        os.execv(PROGRAM, [PROGRAM, "edit", "ctrl_c", "0", "10"])
+    os.write(keyboard, b"split  4\n")
+    screen = b""
+    while b"(unsaved)> " not in screen:
+        screen += os.read(keyboard, 1000)
+    os.write(keyboard, b"sav\x03")
+    while not screen.endswith(b"corelog: the unsaved edits were dropped\r\nsplit 4\r\n"):
+        screen += os.read(keyboard, 1000)
+    assert os.waitstatus_to_exitcode(os.waitpid(pid, 0)[1]) == -signal.SIGINT
+
+
+def a_signal_stops_a_script_that_never_waits_or_is_never_read():
+    new_hole("busy", 1)
+    for filler, options in product(("# nothing\n", "help\n"), ([], ["--keep-going"])):
+        with open("script", "w") as script:
+            script.write("split 4\nunsaved\n" + filler * 2_000_000 + "save\n")
+        with open("script") as script:
+            session = start("busy", script, *options)
+        assert [session.stdout.readline() for _ in range(2)][1] == "split 4\n"
+        time.sleep(0.3)  # The help fills the pipe.
+        session.terminate()
+        assert session.wait(4) == -signal.SIGTERM
+        assert session.stderr.read() == DROPPED + "split 4\n" and len(saved("busy")) == 1
+
+
+def a_closed_output_lists_the_edit_that_it_couldnt_answer():
+    new_hole("closed", 2)
+    session = start("closed", subprocess.PIPE)
+    session.stdout.readline()
+    session.stdout.close()
+    print("move 10 12", file=session.stdin, flush=True)
+    assert session.wait(10) == 2
+    assert session.stderr.read().endswith("stopped at line 1\n" + DROPPED + "move 10 12\n")
+
+
+def a_long_list_is_whole_and_can_be_replayed():
+    new_hole("long", 1)
+    script = "split 4\n" + "relabel 2 clay\nrelabel 2 sand\n" * 20_000
+    label = '"grès"\u00a0\\x1b\u200d\ufeff{' * 500
+    script += f"relabel 5 {label}\n"
+    result = run("edit", "long", 0, 10, script=script)
+    assert result.returncode == 1 and result.stderr == DROPPED + script
+    output("edit", "long", 0, 10, script=result.stderr.removeprefix(DROPPED) + "save\n")
+    assert output("show", "long").endswith(f"4.00  10.00  {label}\n")
+
+
 signal.alarm(120)  # If anything waits forever, this fails the test.
 a_centimeter_is_a_byte()
 another_programs_lock_is_respected()
@@ -141,3 +204,7 @@ a_lock_to_the_end_of_the_file_hangs_nobody_and_names_nobody()
 of_two_that_race_for_a_gap_one_wins()
 a_crowd_loses_nothing()
 one_ctrl_d_drops_no_edits()
+ctrl_c_lists_the_edits()
+a_signal_stops_a_script_that_never_waits_or_is_never_read()
+a_closed_output_lists_the_edit_that_it_couldnt_answer()
+a_long_list_is_whole_and_can_be_replayed()
