@@ -197,6 +197,15 @@ def a_long_list_is_whole_and_can_be_replayed():
     assert output("show", "long").endswith(f"4.00  10.00  {label}\n")
 
 
+def a_log_thats_a_named_pipe_is_refused():
+    new_hole("piped", 1)
+    os.remove("piped/log.csv")
+    os.mkfifo("piped/log.csv")
+    for command, *depths in (["init"], ["edit", 0, 10], ["show"], ["chart"]):
+        result = run(command, "piped", *depths)
+        assert result.returncode == 2 and "piped/log.csv" in result.stderr, result
+
+
 signal.alarm(120)  # If anything waits forever, this fails the test.
 a_centimeter_is_a_byte()
 another_programs_lock_is_respected()
@@ -208,3 +217,4 @@ ctrl_c_lists_the_edits()
 a_signal_stops_a_script_that_never_waits_or_is_never_read()
 a_closed_output_lists_the_edit_that_it_couldnt_answer()
 a_long_list_is_whole_and_can_be_replayed()
+a_log_thats_a_named_pipe_is_refused()
