@@ -1,6 +1,8 @@
 import cli
+import file_details
 import io
 import sockets
+import system { Fs }
 import ./charts
 import ./depth_locks { DepthLock }
 import ./depths { Depth, Stretch }
@@ -22,6 +24,14 @@ claim before depth_locks.lock_bytes(_, _) {
 }
 
 claim never uses Timer except [io.update, io.save_new]
+
+// Nor does anybody wait on a named pipe. Apart from std's saves, which refuse one, a file is only
+// read once it has been opened as a regular file.
+claim never uses Fs.read except [io.File.read_all, io.update, io.save, io.save_new]
+
+claim before io.File.read_all(file, _) {
+  any file_details.open_regular_file(_) returned opened { identical(opened, file) }
+}
 
 // Only a session's save replaces the log. The rest is for a new hole, the locks and the cards.
 // So only a narrowing unlocks depths.
