@@ -35,7 +35,8 @@
 - A save waits at most 10 s for another save. If it's refused or the disk fails, the session keeps its edits, and it's safe to save again. A save that reported a disk error may be in the log all the same, and `revert` doesn't take it out.
 - If log.csv is changed by hand under an unsaved edit, that session can't edit or save until it's changed back, or the session reverts. That covers the entries that the edit replaces or removes, a new entry in the way of one that it adds, a new sample over rock that it changes, and a new interval against a boundary that it moves. Other changes are merged.
 - A log.csv with any other columns is refused, since a save would drop them.
-- A log.csv that's a named pipe is refused at once, with exit code 2. An open session refuses whatever needs the log, and keeps its edits.
+- A log.csv that's a named pipe is refused at once, with exit code 2. An open session refuses whatever needs the log, even `revert`, and keeps its edits. A card that's a named pipe is refused too.
+- If the log is damaged or missing, or the folder was replaced, `revert` reports that, but drops the edits all the same.
 - If depths.lock is removed or replaced, open sessions can't edit, widen or narrow. `init` makes a new one, and they can then save while nobody holds any of their depths in it. What later sessions save then counts as a change by hand.
 - If a hole's name comes to lead to another folder, or to none, its open sessions keep their edits, but can't edit or save until the folder is put back.
 - A hole has no total depth. The chart ends at the deepest depth that's logged or claimed, and gives everything at least one row, so it may be taller than `--rows`.

@@ -1,4 +1,5 @@
 // The folder that holds one drill hole's files.
+import file_details
 import io
 import system { Stat }
 import ./drafts { Draft }
@@ -32,12 +33,20 @@ pub fn Hole.set_up(self) {
 
 pub fn Hole.read_log(self) -> CoreLog {
   claim if succeeds {
-    any io.read(path, _) returned bytes {
+    any read_file(path) returned bytes {
       path == @log_file() and result == log_format.decode(bytes)
     }
   }
 
-  log_format.decode(io.read(@log_file()))
+  log_format.decode(read_file(@log_file()))
+}
+
+// This refuses a named pipe, where `io.read` would wait for a writer.
+pub fn read_file(path: Path) -> List<u8> {
+  claim before file_details.open_regular_file(opened) { opened == path }
+  claim if succeeds { last io.File.read_all returned bytes and result == bytes }
+
+  file_details.open_regular_file(path).read_all()
 }
 
 // A save takes milliseconds, so a turn that lasts this long belongs to a process that's stopped.

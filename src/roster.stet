@@ -120,6 +120,7 @@ fn seat_named(name: Str) -> u16? { u16.of(try name.parse_digits(10)) }
 
 // Returns none if the session has just ended, and the next one is taking its seat.
 fn read_card(path: Path) -> Card? {
-  text = io.read_text(path) catch io.Error { reason: :missing, .. } { return none }
+  bytes = holes.read_file(path) catch io.Error { reason: :missing, .. } { return none }
+  text = bytes.utf8() else fail io.error(path, :not_utf8)
   json.decode<Card>(text) catch _ { fail io.error(path, :invalid) }
 }

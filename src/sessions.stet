@@ -1,4 +1,5 @@
 // One geologist's claim on a stretch of a hole, and their work in it.
+import io
 import system { Stat }
 import ./depth_locks { DepthLock, Taken }
 import ./depths { Stretch }
@@ -278,9 +279,20 @@ pub fn Session.save(edit self) {
   @start_from(@hole.save(@draft))
 }
 
+// A log that's a named pipe refuses this, and the edits are kept. After any other trouble with the
+// hole they go all the same, so that the session can quit.
 pub fn Session.revert(edit self) {
-  @start_from(@draft.base)
-  @catch_up()
+  saved = @read_log() catch e {
+    if e is not io.Error(io.Error { reason: :not_file, .. }) { @start_from(@draft.base) }
+    fail e
+  }
+
+  @start_from(saved)
+}
+
+fn Session.read_log(self) -> CoreLog {
+  @require_hole()
+  @hole.read_log()
 }
 
 fn Session.start_from(edit self, take saved: CoreLog) {
@@ -291,8 +303,7 @@ fn Session.start_from(edit self, take saved: CoreLog) {
 pub fn Session.catch_up(edit self) {
   claim keeps_edits(old @draft, @draft)
 
-  @require_hole()
-  @draft.catch_up(@hole.read_log())
+  @draft.catch_up(@read_log())
 
   // The file may turn out to have the edits already.
   if not @draft.has_edits() { @unsaved_lines.clear() }

@@ -268,3 +268,13 @@ test "a signal doesn't wait for a save's turn" with scenarios {
     if operation == 80 { expect tried is none }  // So no operation was left out.
   })
 }
+
+test "revert drops the edits even when the log is damaged, so that quit works" with scenarios {
+  with_hole(() => {
+    ann = start_session("0 10")
+    expect ask(ann, "split 4") == ""
+    write_file("h/log.csv", "rubbish")
+    expect ask(ann, "revert").starts_with("corelog: the log can't be read")
+    expect ask(ann, "unsaved\nquit") == "nothing is unsaved" and ann.exit_code() == 2
+  })
+}
