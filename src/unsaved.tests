@@ -7,6 +7,8 @@ import server/scenarios {
 }
 import ./scenes { ask, first_log, saved, start_session, with_hole }
 
+const dropped = "corelog: the unsaved edits were dropped\n"
+
 test "unsaved lists each accepted edit as it was typed, and no other line" with scenarios {
   with_hole(() => {
     edits = """
@@ -215,9 +217,7 @@ test "however a session ends, it lists what's unsaved and nothing else" with sce
       said.add("corelog: stopped at line 7\n")
     }
 
-    if has_edits {
-      said.add("corelog: the unsaved edits were dropped\nsplit 4\nsplit 6\n")
-    }
+    if has_edits { said.add("{dropped}split 4\nsplit 6\n") }
 
     expect ann.stderr() == said
     expect saved().size == 5
@@ -238,9 +238,9 @@ test "whenever a signal comes, each edit that was made is either saved or listed
 
     if signaled is not none { expect ann.exit_code() == 143 }
     if operation == 80 { expect signaled is none }  // So no operation was left out.
-    dropped = "corelog: the unsaved edits were dropped\nsplit 4\n"
     if read_file("h/log.csv") == first_log {
-      expect ann.stderr() == dropped or ann.stderr() == "{dropped}move 10 12\n"
+      expect ann.stderr() == "{dropped}split 4\n"
+        or ann.stderr() == "{dropped}split 4\nmove 10 12\n"
     } else {
       power_loss()
       expect ann.stderr() == "" and saved()[1] == "rock 4.00 12.00 sand"
@@ -260,8 +260,7 @@ test "a signal doesn't wait for a save's turn" with scenarios {
         said = ask(ann, "split 4\nsave")
         ann.signal(:int)
         expect ann.wait_for_exit(100ms) == 130
-        expect ann.stderr()
-          == if said == "saved" { "" } else { "corelog: the unsaved edits were dropped\nsplit 4\n" }
+        expect ann.stderr() == if said == "saved" { "" } else { "{dropped}split 4\n" }
       },
     )
 
@@ -276,5 +275,68 @@ test "revert drops the edits even when the log is damaged, so that quit works" w
     write_file("h/log.csv", "rubbish")
     expect ask(ann, "revert").starts_with("corelog: the log can't be read")
     expect ask(ann, "unsaved\nquit") == "nothing is unsaved" and ann.exit_code() == 2
+  })
+}
+
+test "a day of scripts on one hole" with scenarios {
+  with_hole(() => {
+    write_file("h/log.csv", "kind,from,to,label\nrock,0,12,laterite\n")
+    expect run_command(
+      "edit h 0 60",
+      input: "add 12 30 saprolite\nsave\n\n# tray 9\nadd 30 34 clay\nad 34 60 basalt\nsave\n",
+    )
+      == CommandResult {
+        exit_code: 1,
+        stdout: "holding 0.00-60.00\nsaved\n",
+        stderr: "corelog: there's no command called ad; try help\ncorelog: stopped at line 6\n"
+          + "{dropped}add 30 34 clay\n",
+      }
+
+    expect run_command("edit h 0 60", input: "add 30 34 clay\nadd 33 60 basalt\nsave\n")
+      == CommandResult {
+        exit_code: 1,
+        stdout: "holding 0.00-60.00\n",
+        stderr: "corelog: rock 33.00-60.00 basalt overlaps rock 30.00-34.00 clay\n"
+          + "corelog: stopped at line 2\n{dropped}add 30 34 clay\n",
+      }
+
+    expect run_command(
+      "edit h 0 12 --keep-going",
+      input: "unsaved\nmove  12   13.5\nsplit 99\nwiden 0 31\nsample 28 36 RC  1042\n"
+        + "unsaved\nsave\nunsaved\n",
+    )
+      == CommandResult {
+        exit_code: 1,
+        stdout: "holding 0.00-12.00\nnothing is unsaved\n"
+          + "holding 0.00-30.00\nholding 0.00-31.00\nholding 0.00-36.00\n"
+          + "move 12 13.5\nsample 28 36 RC 1042\nsaved\nnothing is unsaved\n",
+        stderr: "corelog: that's outside your claim on 0.00-30.00; widen it first\n",
+      }
+
+    expect run_command(
+      "edit h 0 13.5",
+      input: "split 5\nunsaved\njoin 5\nunsaved\nrelabel 5 ferricrete\nsplit 2.50\njoin 2.5\n"
+        + "unsaved\nrevert\nunsaved\nquit\n",
+    )
+      == CommandResult {
+        stdout: "holding 0.00-13.50\nsplit 5\nnothing is unsaved\n"
+          + "relabel 5 ferricrete\nsplit 2.50\njoin 2.5\nnothing is unsaved\n",
+      }
+
+    expect run_command("edit h 28 36", input: "resample 30 29 35\n") == CommandResult {
+      exit_code: 1,
+      stdout: "holding 28.00-36.00\n",
+      stderr: "{dropped}resample 30 29 35\n",
+    }
+
+    expect run_command("edit h 0 5", input: "unsaved\nsplit 200\nunsaved\n") == CommandResult {
+      exit_code: 1,
+      stdout: "holding 0.00-5.00\nnothing is unsaved\n",
+      stderr: "corelog: that's outside your claim on 0.00-5.00; widen it first\n"
+        + "corelog: stopped at line 2\n",
+    }
+
+    expect saved()
+      == ["rock 0.00 13.50 laterite", "rock 13.50 30.00 saprolite", "sample 28.00 36.00 RC 1042"]
   })
 }
