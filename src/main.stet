@@ -17,6 +17,9 @@ import ./sessions { Blocked, Session }
 // Every edit goes through the method that locks its depths and reads the log again.
 claim never uses Draft.apply except [Session.make]
 
+// And every edit is made inside the function that lists those that are left.
+claim never uses Session.make except [prompt.converse]
+
 // Nobody waits for depths. After a refusal no lock is tried until another line has been read, and
 // the only sleeps are for a turn at writing the log.
 claim before depth_locks.lock_bytes(_, _) {

@@ -31,6 +31,10 @@ pub fn converse(edit session: Session, keep_going: Bool) -> Ending {
     last Stderr.write(listed) returned _ and listed == listings.unsaved(session.unsaved_lines).bytes
   }
 
+  claim before Stderr.write(_) {
+    last report(_, said) returned _ and said == "the unsaved edits were dropped"
+  }
+
   ending = answer_lines(edit session, keep_going) catch e {
     if tasks.is_canceled() { :done } else { report(:file_trouble, "{e}") }
   }
@@ -106,7 +110,9 @@ fn answer(edit session: Session, line: [u8]) -> Bool {
   // A line that isn't refused has been carried out, and "saved" is never said before it's true.
   claim if succeeds and requests.parse(line) returns some(request) {
     match request {
-      :change(action) => Session.make(_, action, _) returned _
+      :change(action) => any Session.make(_, made, listed) returned _ {
+        made == action and listed == requests.single_spaced(line)
+      }
       :widen(more) => Session.widen(_, more) returned _
       :narrow(kept) => Session.narrow(_, kept) returned _
       :save => Session.save returned _
@@ -114,6 +120,8 @@ fn answer(edit session: Session, line: [u8]) -> Bool {
       else => true
     }
   }
+
+  claim if requests.parse(line) returns some(:unsaved) { identical(session, old session) }
 
   // No line that's accepted ends a session that has unsaved edits.
   claim if succeeds and result { not session.draft.has_edits() }

@@ -39,8 +39,25 @@ pub type Session {
 // the file, as after a save that reported a disk error but went through.
 spec fn keeps_edits(earlier: Draft, draft: Draft) -> Bool {
   draft.has_same_edits(earlier)
-    or ((any Hole.read_log returned saved { earlier.is_saved_in(saved) })
-      and every entry: Entry { not draft.has_edited(entry) })
+    or (is_found_saved(earlier) and every entry: Entry { not draft.has_edited(entry) })
+}
+
+// The list is as it was, with the same exception.
+spec fn keeps_lines(earlier: Session, session: Session) -> Bool {
+  session.unsaved_lines == earlier.unsaved_lines
+    or (session.unsaved_lines.is_empty() and is_found_saved(earlier.draft))
+}
+
+spec fn adds_line(earlier: Session, session: Session, action: Edit, line: Str) -> Bool {
+  (had, has) = (earlier.unsaved_lines, session.unsaved_lines)
+  has.is_empty()
+    or has == had + [line]
+    or (has == [line] and is_found_saved(earlier.draft))
+    or (has == had and action is :move(at, to) and at == to and session.lock.held.has_end_at(at))
+}
+
+spec fn is_found_saved(draft: Draft) -> Bool {
+  any Hole.read_log returned saved { draft.is_saved_in(saved) }
 }
 
 pub type Refusal =
@@ -127,6 +144,10 @@ pub fn Session.make(edit self, action: Edit, line: Str) {
     }
   }
 
+  // A refused line isn't listed. An accepted one goes at the end of the list.
+  claim if fails { keeps_lines(old self, self) }
+  claim if succeeds { adds_line(old self, self, action, line) }
+
   // It goes on top of the earlier edits.
   claim before Draft.apply(draft, _, _) { keeps_edits(old @draft, draft) }
 
@@ -156,22 +177,20 @@ fn Session.widen_to_make(edit self, action: Edit, line: Str) {
   claim @lock.held.covers(old @lock.held)
   claim if fails { @draft.stays_within(old @lock.held) }
   claim if fails { keeps_edits(old @draft, @draft) }
+  claim if fails { keeps_lines(old self, self) }
+  claim if succeeds { adds_line(old self, self, action, line) }
 
   loop {
     invariant keeps_edits(old @draft, @draft)
+    invariant keeps_lines(old self, self)
 
     @catch_up()
     var edited = copy @draft
     match edited.apply(action, @lock.held) {
       :applied => {
         @post(@lock.held)
-        @draft = edited
-        if not @draft.has_edits() {
-          @unsaved_lines.clear()
-        } else if not is_idle_at_edge(action, @lock.held) {
-          @unsaved_lines.push(line)
-        }
-
+        prove keeps_lines(old self, self)
+        @accept(edited, action, line)
         return
       }
       :needs(wider) => @grow_to(wider)
@@ -179,8 +198,25 @@ fn Session.widen_to_make(edit self, action: Edit, line: Str) {
   }
 }
 
-// A move that goes nowhere doesn't claim the gap beyond its boundary. If a neighbor logged rock
-// there, the same line would need their depths, and would stop a replay of the list.
+fn Session.accept(edit self, take edited: Draft, action: Edit, line: Str) {
+  proved require edited.base == @draft.base, edited.stays_within(@lock.held)
+
+  claim @draft == edited
+  claim @unsaved_lines.is_empty()
+    or @unsaved_lines == old @unsaved_lines + [line]
+    or (@unsaved_lines == old @unsaved_lines and is_idle_at_edge(action, @lock.held))
+
+  // A move that goes nowhere doesn't claim the gap beyond its boundary. If a neighbor logged rock
+  // there, the same line would need their depths, and would stop a replay of the list.
+  is_left_out = is_idle_at_edge(action, @lock.held) and edited.log == @draft.log
+  @draft = edited
+  if not @draft.has_edits() {
+    @unsaved_lines.clear()
+  } else if not is_left_out {
+    @unsaved_lines.push(line)
+  }
+}
+
 fn is_idle_at_edge(action: Edit, held: Stretch) -> Bool {
   action is :move(at, to) and at == to and at > 0 and (at == held.top or at == held.bottom)
 }
@@ -190,6 +226,7 @@ pub fn Session.widen(edit self, more: Stretch) {
   claim depth_locks.lock_bytes.calls.size <= 1
   claim @lock.held == if fails { old @lock.held } else { (old @lock.held).widened(more) }
   claim keeps_edits(old @draft, @draft)
+  claim keeps_lines(old self, self)
 
   @require_lock()
   held = @lock.held
@@ -207,7 +244,7 @@ pub fn Session.widen(edit self, more: Stretch) {
 pub fn Session.narrow(edit self, kept: Stretch) {
   claim if (old @draft).has_edits() { fails Refusal.unsaved and @lock.held == old @lock.held }
   claim if succeeds { @lock.held == kept }
-  claim @draft == old @draft
+  claim @draft == old @draft and @unsaved_lines == old @unsaved_lines
 
   if @draft.has_edits() { fail Refusal.unsaved }
   if not @lock.held.covers(kept) { fail Refusal.not_held(@lock.held) }
@@ -248,7 +285,9 @@ fn Session.post(edit self, held: Stretch) {
 
 pub fn Session.save(edit self) {
   claim @lock.held == old @lock.held
-  claim if fails { @draft == old @draft }
+  claim if fails {
+    @draft == old @draft and @unsaved_lines == old @unsaved_lines
+  }
 
   // Its depths are locked in the file that others use, whichever that is by now.
   claim before Hole.save(_, _) {
@@ -302,6 +341,7 @@ fn Session.start_from(edit self, take saved: CoreLog) {
 
 pub fn Session.catch_up(edit self) {
   claim keeps_edits(old @draft, @draft)
+  claim keeps_lines(old self, self)
 
   @draft.catch_up(@read_log())
 
