@@ -35,6 +35,14 @@ pub fn converse(edit session: Session, keep_going: Bool) -> Ending {
     last report(_, said) returned _ and said == "the unsaved edits were dropped"
   }
 
+  // Until then, edits are only dropped, and depths only given up, when the latest line asks for
+  // that.
+  claim before Session.revert(_) { last requests.parse returned some(:revert) }
+  claim before Session.narrow(_, kept) {
+    last requests.parse returned some(:narrow(asked)) and asked == kept
+  }
+
+  // After a signal, the failure is only the cancel, and the program ends by that signal.
   ending = answer_lines(edit session, keep_going) catch e {
     if tasks.is_canceled() { :done } else { report(:file_trouble, "{e}") }
   }
@@ -51,12 +59,6 @@ pub fn converse(edit session: Session, keep_going: Bool) -> Ending {
 // A script stops at its first refusal unless `keep_going` is set, since the lines after that one
 // were written for a log that it had changed. Either way, its exit code is that refusal's.
 fn answer_lines(edit session: Session, keep_going: Bool) -> Ending {
-  // Edits are only dropped, and depths only given up, when the latest line asks for that.
-  claim before Session.revert(_) { last requests.parse returned some(:revert) }
-  claim before Session.narrow(_, kept) {
-    last requests.parse returned some(:narrow(asked)) and asked == kept
-  }
-
   is_typed = Terminal.is_terminal(:input)
   var first_refusal: Ending? = none, line_number = 0
   say("holding {session.held()}")

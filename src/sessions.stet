@@ -48,6 +48,7 @@ spec fn keeps_lines(earlier: Session, session: Session) -> Bool {
     or (session.unsaved_lines.is_empty() and is_found_saved(earlier.draft))
 }
 
+// The line is at the end of the list, unless it cancels the others or moves nothing.
 spec fn adds_line(earlier: Session, session: Session, action: Edit, line: Str) -> Bool {
   (had, has) = (earlier.unsaved_lines, session.unsaved_lines)
   has.is_empty()
