@@ -26,11 +26,13 @@
 - `join` of two different rocks needs the name of the rock that they become, and never bridges a gap.
 - Samples can't overlap each other, but may lie across boundaries and gaps.
 - Sample tags aren't checked, so two may be the same. A sample is picked by its depth.
-- `narrow` and `quit` are refused while there are unsaved edits. The end of input drops them, though a terminal asks for a second Ctrl-D. Ctrl-C, a hangup or a kill drops them at once.
+- `narrow` and `quit` are refused while there are unsaved edits. The end of input drops them, though a terminal asks for a second Ctrl-D. Ctrl-C, SIGTERM, a hangup or a kill drops them without asking.
 - The list of unsaved edits has the edit lines that were accepted since the session last had nothing unsaved, oldest first. Each has its words as they were typed, with single spaces between. It's never written to a file of its own.
 - The list leaves out a move that goes nowhere at an end of the claim, such as `move 30 30`. It changes nothing, and could need a neighbor's depths when it's typed again, against rule 9.
 - `unsaved` prints that list, or `nothing is unsaved`. It changes nothing, and works whatever has become of the hole's files.
 - A script that stops says at which line, counting from 1, with blank lines and comments. That's never said at a terminal or with `--keep-going`.
+- A closed output stops a script like any refusal, and ends a session at a terminal. With `--keep-going`, a script carries on past it, and can still save.
+- Ctrl-C or SIGTERM abandons a save that hasn't yet replaced log.csv, and lets one that has finish. Output that's partly written gets 2 s more, and the program is ended after 5 s at most.
 - A claim doesn't begin, widen or narrow unless its name can be written in `sessions/`, so a full disk refuses those. `quit` still gives it up.
 - A save waits at most 10 s for another save. If it's refused or the disk fails, the session keeps its edits, and it's safe to save again. A save that reported a disk error may be in the log all the same, and `revert` doesn't take it out.
 - If log.csv is changed by hand under an unsaved edit, that session can't edit or save until it's changed back, or the session reverts. That covers the entries that the edit replaces or removes, a new entry in the way of one that it adds, a new sample over rock that it changes, and a new interval against a boundary that it moves. Other changes are merged.
