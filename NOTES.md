@@ -1,5 +1,9 @@
 # Notes
 
+## Open questions
+- Is a value changed by hand "under" an unsaved edit if it's on a sample over the edited rock, or on the interval beyond a boundary that the edit removes? It's taken as another entry's value, and merges. Changing that entry's label or depths is still a conflict.
+- Is removing or renaming a column a change to everybody's depths, for rule 9? It's taken as one, so a listed line that names the column is refused when it's typed again, even if a later line cleared its value.
+
 ## Rules that must always hold
 1. Saved intervals never overlap.
 2. Saving my stretch never undoes anybody else's work.
@@ -10,6 +14,9 @@
 7. A crash leaves the log as it was before a save or after it, and frees the depths that were held.
 8. When a session drops my edits as it ends, it tells me, and lists them, unless it was hung up on or killed outright.
 9. Given to a new session that holds the same depths, the list makes exactly the edits that were unsaved, so long as nobody has changed those depths.
+10. No edit or save loses or changes a value, unless I describe or annotate that field of that entry, or remove the entry.
+11. Adding a field and saving never undo each other, whichever comes first.
+12. I only change a value when I hold all of its interval or sample, and every sample that overlaps it.
 
 ## Other rules
 - Everyone works on one machine.
@@ -24,6 +31,9 @@
 - A `move` needs every sample in both intervals, however far from the boundary.
 - Moving or removing a boundary beside a gap needs the gap's first centimeter, since its holder may have an unsaved interval there.
 - `join` of two different rocks needs the name of the rock that they become, and never bridges a gap.
+- `join` keeps each value that the two share, or that only one has. Different values refuse it, and the message gives the first such field in column order, even if the rocks differ too.
+- `add` and `sample` begin with no values, `split` gives both halves the interval's, and `move`, `relabel` and `resample` keep them.
+- `describe` and `annotate` refuse a field that the log lacks, even to clear it, and list those that it has. A typed value is single-spaced like a label.
 - Samples can't overlap each other, but may lie across boundaries and gaps.
 - Sample tags aren't checked, so two may be the same. A sample is picked by its depth.
 - `narrow` and `quit` are refused while there are unsaved edits. The end of input drops them, though a terminal asks for a second Ctrl-D. Ctrl-C, SIGTERM, a hangup or a kill drops them without asking.
@@ -35,8 +45,13 @@
 - Ctrl-C or SIGTERM abandons a save that hasn't yet replaced log.csv, and lets one that has finish. Output that's partly written gets 2 s more, and the program is ended after 5 s at most.
 - A claim doesn't begin, widen or narrow unless its name can be written in `sessions/`, so a full disk refuses those. `quit` still gives it up.
 - A save waits at most 10 s for another save. If it's refused or the disk fails, the session keeps its edits, and it's safe to save again. A save that reported a disk error may be in the log all the same, and `revert` doesn't take it out.
-- If log.csv is changed by hand under an unsaved edit, that session can't edit or save until it's changed back, or the session reverts. That covers the entries that the edit replaces or removes, a new entry in the way of one that it adds, a new sample over rock that it changes, and a new interval against a boundary that it moves. Other changes are merged.
-- A log.csv with any other columns is refused, since a save would drop them.
+- If log.csv is changed by hand under an unsaved edit, that session can't edit or save until it's changed back, or the session reverts. That covers the entries that the edit replaces or removes, a new entry in the way of one that it adds, a new sample over rock that it changes, and a new interval against a boundary that it moves. A value is part of its entry. Removing or renaming a column in which an unsaved entry has a value counts too. Other changes are merged.
+- A field's name is one word, with no kind of space and no control characters. Case matters, and no two columns share a name.
+- A value is any text without control characters, and is kept exactly. A cell that's empty or only white space is no value, and is saved empty. As in a label, line separators and marks that change the direction of text count as control characters.
+- A log with a bad name or value is damaged, and the message names the column. So that no value lands in the wrong column, every row needs a cell for each.
+- A save keeps every column, even an empty one, in the order that the file has then.
+- `fields` adds nothing if any name is bad, and only rewrites log.csv if a name is new. Given names, it waits at most 10 s for a save, and then exits with 3.
+- A session's `show` has the values and the column order that it last read.
 - A log.csv that's a named pipe is refused at once, with exit code 2. An open session refuses whatever needs the log, even `revert`, and keeps its edits. A card that's a named pipe is refused too.
 - If the log is damaged or missing, or the folder was replaced, `revert` reports that, but drops the edits all the same.
 - If depths.lock is removed or replaced, open sessions can't edit, widen or narrow. `init` makes a new one, and they can then save while nobody holds any of their depths in it. What later sessions save then counts as a change by hand.
