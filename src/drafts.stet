@@ -1,11 +1,14 @@
 // A session's unsaved work, and how it merges with what others have saved.
 import ./depths { Depth, Stretch }
 import ./edits { Edit }
+import ./fields { Field }
 import ./logs { Change, CoreLog, Entry, Kind }
 import ./territory
 
 // `base` is the log as it was last read, and `log` is that with the unsaved edits.
 pub type Draft { pub readonly base: CoreLog, pub readonly log: CoreLog }
+  // Fields are added straight to the file, so they're never among the unsaved edits.
+  claim @log.fields == @base.fields
 
 pub fn Draft.of(take saved: CoreLog) -> Draft { Draft { base: copy saved, log: saved } }
 
@@ -107,11 +110,13 @@ pub fn Draft.apply(edit self, action: Edit, held: Stretch) -> Outcome {
 }
 
 // The locks rule this out, unless the log was changed by something that ignores them.
-pub data Conflict { entry: Entry }
+// If there's a `column`, it's one that `entry` has a value in, and that the saved log has lost.
+pub data Conflict { entry: Entry, column: Field? = none }
 
 pub Conflict is Shown {
   fn text(self) -> Text {
-    "{@entry} was changed in the saved log while it was being edited here"
+    changed = if @column is some(field) { "the {field} column of {@entry}" } else { "{@entry}" }
+    "{changed} was changed in the saved log while it was being edited here"
   }
 }
 
@@ -131,6 +136,12 @@ spec fn disturbs_nothing_new(draft: Draft, current: CoreLog) -> Bool {
   }
 }
 
+spec fn has_columns_for(draft: Draft, current: CoreLog) -> Bool {
+  every entry in draft.log.entries {
+    not draft.has_edited(entry) or entry.fits_columns(current.fields)
+  }
+}
+
 spec fn is_untouched(held: Stretch, log: CoreLog, current: CoreLog) -> Bool {
   every entry: Entry {
     if log.entries.has(entry) != current.entries.has(entry) { not entry.stretch.overlaps(held) }
@@ -147,6 +158,7 @@ pub fn Draft.merged_into(self, current: CoreLog) -> CoreLog {
   }
 
   claim if succeeds { @is_saved_in(result) }
+  claim if succeeds { result.fields == current.fields }
 
   // Wherever the geologist changed what's logged, the result has what they saw, even if it's a gap.
   claim if succeeds {
@@ -182,10 +194,20 @@ pub fn Draft.merged_into(self, current: CoreLog) -> CoreLog {
     }
   }
 
-  // Work at different depths always merges, unless it's up against a boundary that has moved.
-  claim if is_apart(self, current) and disturbs_nothing_new(self, current) { succeeds }
+  // Work at different depths always merges, unless it's up against a boundary that has moved, or an
+  // unsaved value has lost its column.
+  claim if has_columns_for(self, current)
+      and is_apart(self, current)
+      and disturbs_nothing_new(self, current) {
+    succeeds
+  }
+
   claim every held: Stretch {
-    if @stays_within(held) and is_untouched(held, @base, current) { succeeds }
+    if has_columns_for(self, current)
+        and @stays_within(held)
+        and is_untouched(held, @base, current) {
+      succeeds
+    }
   }
 
   removed = @base.entries.filter(entry => not @log.has(entry))
@@ -216,7 +238,13 @@ pub fn Draft.merged_into(self, current: CoreLog) -> CoreLog {
     }
   }
 
-  merged = current.after(change) catch overlap { fail Conflict { entry: overlap.other } }
+  merged = current.after(change) catch e {
+    fail match e {
+      logs.Overlap(overlap) => Conflict { entry: overlap.other }
+      logs.NoColumn(lost) => Conflict { entry: lost.entry, column: lost.field }
+    }
+  }
+
   proof merge_needs_no_more(self, current, merged)
   merged
 }

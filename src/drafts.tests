@@ -1,4 +1,4 @@
-import ./examples { log_of, rock, sample, stretch }
+import ./examples { described, log_of, rock, sample, stretch }
 
 const sand = rock(0, 10, "sand")
 const shale = rock(10, 20, "shale")
@@ -43,13 +43,14 @@ test "saving the same edits twice does no harm" {
 test "an interval that was changed or removed by hand isn't overwritten" {
   ann = draft_with(:split(4), stretch(0, 10))
   by_hand = each(log_of([rock(0, 10, "grit"), shale]), log_of([shale]))
-  expect ann.merged_into(by_hand) fails Conflict { entry: rock(0, 10, "sand") }
+  expect ann.merged_into(by_hand) fails Conflict { entry: rock(0, 10, "sand"), column: none }
 }
 
 test "nor is one that was added by hand" {
   ann = draft_with(:add(rock(20, 30, "basalt")), stretch(20, 30))
   expect ann.merged_into(log_of([sand, shale, rock(29, 31, "tuff")])) fails Conflict {
     entry: rock(29, 31, "tuff"),
+    column: none,
   }
 }
 
@@ -57,6 +58,7 @@ test "rock isn't changed inside a sample that has appeared since the edit" {
   ann = draft_with(:relabel(5, "grit"), stretch(0, 10))
   expect ann.merged_into(log_of([sand, shale, sample(9.99, 11, "S1")])) fails Conflict {
     entry: sample(9.99, 11, "S1"),
+    column: none,
   }
 
   expect ann.merged_into(log_of([sand, shale, sample(10, 11, "S1")])) succeeds
@@ -66,7 +68,23 @@ test "a boundary isn't moved once an interval has appeared on its other side" {
   ann = draft_with(:move(20, 19), stretch(10, 20.01))
   expect ann.merged_into(log_of([sand, shale, rock(20, 30, "clay")])) fails Conflict {
     entry: rock(20, 30, "clay"),
+    column: none,
   }
 
   expect ann.merged_into(log_of([sand, shale, rock(20.01, 30, "clay")])) succeeds
+}
+
+test "a merge has the saved log's columns, in its order" {
+  red_sand = described(sand, [("colour", "red")])
+  var ann = Draft.of(log_of([red_sand], ["colour", "note", "unused"]))
+  expect ann.apply(:relabel(5, "grit"), stretch(0, 10)) == :applied
+  expect ann.merged_into(log_of([red_sand], ["Au", "note", "colour"]))
+    == log_of([Entry { ..red_sand, label: "grit" }], ["Au", "note", "colour"])
+}
+
+test "an unsaved value isn't dropped with its column" {
+  red_sand = described(sand, [("colour", "red")])
+  var ann = Draft.of(log_of([], ["colour"]))
+  expect ann.apply(:add(red_sand), stretch(0, 10)) == :applied
+  expect ann.merged_into(log_of([], ["color"])) fails Conflict { column: some("colour"), .. }
 }

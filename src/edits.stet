@@ -1,5 +1,6 @@
 // What a geologist can do to a log. Who may do it is decided in territory.stet.
 import ./depths { Depth, Stretch }
+import ./fields { Field, Value, Values }
 import ./logs { Change, CoreLog, Entry, Kind, Label }
 
 pub type Edit =
@@ -17,6 +18,7 @@ pub type Mistake =
   | already_split(at: Depth)
   | nothing_to_join(at: Depth)
   | different_rocks(upper: Label, lower: Label)
+  | different_values(field: Field, upper: Value, lower: Value)
   | no_boundary(at: Depth)
   | moved_too_far(Entry)
 
@@ -27,6 +29,8 @@ pub Mistake is Shown {
       :already_split(at) => "there's already a boundary at {at}"
       :nothing_to_join(at) => "two intervals don't meet at {at}"
       :different_rocks(upper, lower) => "{upper} and {lower} differ, so name the rock they become"
+      :different_values(field, upper, lower) =>
+        "{field} is \"{upper}\" above and \"{lower}\" below, so describe them alike first"
       :no_boundary(at) => "there's no boundary at {at}"
       :moved_too_far(entry) => "that would leave nothing of {entry}"
     }
@@ -145,6 +149,7 @@ fn split(log: CoreLog, at: Depth) -> Change {
 fn join(log: CoreLog, at: Depth, label: Label?) -> Change {
   upper = rock_ending_at(log, at) else fail Mistake.nothing_to_join(at)
   lower = rock_starting_at(log, at) else fail Mistake.nothing_to_join(at)
+  values = joined_values(upper.values, lower.values, log.fields)
   if label is none and upper.label != lower.label {
     fail Mistake.different_rocks(upper.label, lower.label)
   }
@@ -152,8 +157,23 @@ fn join(log: CoreLog, at: Depth, label: Label?) -> Change {
   stretch = upper.stretch.widened(lower.stretch)
   Change {
     removed: [upper, lower],
-    added: [Entry { kind: :rock, stretch, label: label else upper.label }],
+    added: [Entry { kind: :rock, stretch, label: label else upper.label, values }],
   }
+}
+
+// It goes through the fields in column order, so that a refusal names the first that differs.
+fn joined_values(upper: Values, lower: Values, columns: [Field]) -> Values {
+  var joined = Values.new()
+  for field in columns {
+    (above, below) = (upper.get(field), lower.get(field))
+    if above is some(one) and below is some(other) and one != other {
+      fail Mistake.different_values(field, one, other)
+    }
+
+    joined.set(field, above else below)
+  }
+
+  joined
 }
 
 // A boundary may have a gap on one side, and then only one interval changes.

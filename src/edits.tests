@@ -1,4 +1,4 @@
-import ./examples { log_of, rock, sample, stretch }
+import ./examples { described, log_of, rock, sample, stretch }
 
 const sand = rock(0, 10, "sand")
 const shale = rock(10, 20, "shale")
@@ -56,4 +56,39 @@ test "a sample is moved or removed without touching the rock" {
   expect edited(:resample(9, stretch(8, 26))) == [sand, shale, basalt, sample(8, 26, "S1")]
   expect edited(:remove(:sample, 10)) == [sand, shale, basalt]
   expect edited(:remove(:sample, 11)) fails Mistake.nothing_there(:sample, 11)
+}
+
+const red_sand = described(sand, [("colour", "red"), ("note", "soft")])
+const assayed = described(tagged, [("Au", "0.50")])
+
+// The columns aren't in order of name.
+fn edited_with_values(lower: Entry, action: Edit) -> List<Entry> {
+  log = log_of([red_sand, lower, assayed], ["note", "colour", "Au"])
+  log.after(action.change_to(log)).entries
+}
+
+test "split gives both halves the values" {
+  halves = edited_with_values(shale, :split(4))[..2]
+  expect halves.all(half => half.values == red_sand.values)
+}
+
+test "move, relabel and resample keep the values" {
+  grey = described(shale, [("colour", "grey")])
+  action = each(Edit.move(10, 12), Edit.relabel(5, "grit"), Edit.resample(9, stretch(1, 2)))
+  expect edited_with_values(grey, action).map(entry => entry.values)
+    == [red_sand.values, grey.values, assayed.values]
+}
+
+test "join keeps each value that the two share, or that only one has" {
+  lower = described(shale, [("colour", "red"), ("Au", "trace")])
+  expect edited_with_values(lower, :join(10, "silt"))[0]
+    == described(rock(0, 20, "silt"), [("colour", "red"), ("note", "soft"), ("Au", "trace")])
+}
+
+test "join is refused for the first column that differs, with a rock name or without" {
+  lower = described(shale, [("colour", "grey"), ("note", "Soft")])
+  expect edited_with_values(
+    lower,
+    each(Edit.join(10, "silt"), Edit.join(10, none)),
+  ) fails Mistake.different_values("note", "soft", "Soft")
 }

@@ -1,5 +1,6 @@
 // Short ways to write the values that tests need.
 import ./depths { Depth, Stretch }
+import ./fields { Field, Value }
 import ./logs { CoreLog, Entry, Label }
 
 pub fn stretch(top: Depth, bottom: Depth) -> Stretch { Stretch { top, bottom } }
@@ -12,8 +13,14 @@ pub fn sample(top: Depth, bottom: Depth, label: Label) -> Entry {
   Entry { kind: :sample, stretch: stretch(top, bottom), label }
 }
 
-pub fn log_of(entries: [Entry]) -> CoreLog {
+pub fn described(take entry: Entry, values: List<(Field, Value)>) -> Entry {
+  for (field, value) in values { entry.values.set(field, value) }
+  entry
+}
+
+pub fn log_of(entries: [Entry], columns: List<Field> = []) -> CoreLog {
   var log = CoreLog.new()
+  for field in columns { log.add_field(field) }
   for entry in entries { log.insert(entry) }
   log
 }

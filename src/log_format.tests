@@ -9,7 +9,8 @@ test "a log is written one entry to a line" {
 
 test "what's written reads back the same" (entries: List<Entry>) {
   var log = CoreLog.new()
-  for entry in entries {
+  for drawn in entries {
+    entry = Entry { kind: drawn.kind, stretch: drawn.stretch, label: drawn.label }
     if not log.entries.any(other => other.clashes_with(entry)) { log.insert(entry) }
   }
 

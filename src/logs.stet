@@ -1,5 +1,6 @@
 // A hole's log: its rock intervals, and the stretches that were sampled for assay.
 import ./depths { Depth, Stretch }
+import ./fields { Field, Values }
 
 pub type Kind = rock | sample
 
@@ -8,7 +9,7 @@ pub type Label = Text
   where not it.is_blank() and not it.chars.any(c => c.is_unsafe_to_print()),
     "can't be blank or have control characters"
 
-pub data Entry { kind: Kind, stretch: Stretch, label: Label }
+pub data Entry { kind: Kind, stretch: Stretch, label: Label, values: Values = Values.new() }
 
 pub Entry is Shown {
   fn text(self) -> Text { "{@kind.name} {@stretch} {@label}" }
@@ -26,9 +27,22 @@ fn Entry.is_before(self, kind: Kind, depth: Depth) -> Bool {
 
 fn Entry.precedes(self, other: Entry) -> Bool { @is_before(other.kind, other.stretch.top) }
 
-pub type CoreLog { pub readonly entries: List<Entry> = [] }
+pub spec fn Entry.fits_columns(self, columns: [Field]) -> Bool {
+  every cell in @values.cells { columns.has(cell.field) }
+}
+
+pub type CoreLog {
+  pub readonly fields: List<Field> = [],  // in the order of the file's columns
+  pub readonly entries: List<Entry> = [],
+}
   claim every i in 0..@entries.size {
     every j in i + 1..@entries.size { @entries[i].precedes(@entries[j]) }
+  }
+
+  // Each value has one column to be saved in.
+  claim every entry in @entries { entry.fits_columns(@fields) }
+  claim every i in 0..@fields.size {
+    every j in i + 1..@fields.size { @fields[i] != @fields[j] }
   }
 
 pub CoreLog is Equal
@@ -46,7 +60,23 @@ pub Overlap is Shown {
   fn text(self) -> Text { "{@entry} overlaps {@other}" }
 }
 
+pub data NoColumn { entry: Entry, field: Field }
+
+pub NoColumn is Shown {
+  fn text(self) -> Text {
+    "{@entry} has a value in {@field}, but the log has no such column"
+  }
+}
+
 pub fn CoreLog.new() -> CoreLog { CoreLog {} }
+
+// Adds an empty column at the end, unless the log already has that field.
+pub fn CoreLog.add_field(edit self, field: Field) {
+  claim @fields == if (old @fields).has(field) { old @fields } else { old @fields + [field] }
+  claim @entries == old @entries
+
+  @fields.push_unique(field)
+}
 
 // Where the entry is, or would go.
 fn CoreLog.position(self, entry: Entry) -> Size {
@@ -64,6 +94,8 @@ pub fn CoreLog.has(self, entry: Entry) -> Bool {
 }
 
 pub fn CoreLog.insert(edit self, entry: Entry) {
+  proved require entry.fits_columns(@fields)
+
   claim fails == any other in old @entries { other.clashes_with(entry) }
   claim every each: Entry {
     @entries.has(each) == ((old @entries).has(each) or (succeeds and each == entry))
@@ -125,16 +157,18 @@ pub spec fn Change.is_difference(self, log: CoreLog, edited: CoreLog) -> Bool {
   }
 }
 
-// Nothing that's added clashes with what's kept, or with another addition.
+// Each addition has columns for its values, and clashes with nothing that's kept or added.
 pub spec fn Change.fits(self, log: CoreLog) -> Bool {
   every at, added in @added {
-    (every other in log.entries { @removed.has(other) or not other.clashes_with(added) })
+    added.fits_columns(log.fields)
+      and (every other in log.entries { @removed.has(other) or not other.clashes_with(added) })
       and (every other in @added[..at] { not other.clashes_with(added) })
   }
 }
 
 pub fn CoreLog.after(self, change: Change) -> CoreLog {
   claim if change.fits(self) { succeeds }
+  claim if succeeds { result.fields == @fields }
   claim if succeeds {
     every entry in change.added { change.removed.has(entry) or not @entries.has(entry) }
   }
@@ -160,6 +194,10 @@ pub fn CoreLog.after(self, change: Change) -> CoreLog {
       log.entries.has(entry)
         == (change.added[..at].has(entry)
           or (@entries.has(entry) and not change.removed.has(entry)))
+    }
+
+    if added.values.cells.first_where(cell => not @fields.has(cell.field)) is some(cell) {
+      fail NoColumn { entry: added, field: cell.field }
     }
 
     log.insert(added)

@@ -193,7 +193,7 @@ fn any_edit(edit rng: random.Rng, held: Stretch) -> Edit {
 
 fn line_for(action: Edit) -> Text {
   match action {
-    :add(Entry { kind, stretch, label }) =>
+    :add(Entry { kind, stretch, label, values: _ }) =>
       "{if kind is :rock { "add" } else { "sample" }} {stretch.top} {stretch.bottom} {label}"
     :remove(kind, at) => "{if kind is :rock { "remove" } else { "unsample" }} {at}"
     :relabel(at, label) => "relabel {at} {label}"
