@@ -1,6 +1,7 @@
 // A log as CSV, which is how it's kept on disk.
 import csv
 import ./depths { Depth, Stretch }
+import ./fields { Field, Value, Values, fixed_columns }
 import ./logs { CoreLog, Entry, Kind, Label }
 
 data Row { kind: Kind, from: Depth, to: Depth, label: Label }
@@ -13,14 +14,19 @@ pub Damaged is Shown {
   fn text(self) -> Text { "the log can't be read: {@reason}" }
 }
 
-const columns: List<Text> = ["kind", "from", "to", "label"]
-
 pub fn encode(log: CoreLog) -> List<u8> {
   var writer = csv.Writer.for_programs(',', line_ending: :lf)
-  writer.write_row(columns)
+  for name in fixed_columns { writer.write_cell(name) }
+  for field in log.fields { writer.write_cell(field) }
+  writer.end_row()
   for entry in log.entries {
     Stretch { top, bottom } = entry.stretch
-    writer.write_row([entry.kind.name, "{top}", "{bottom}", entry.label])
+    writer.write_cell(entry.kind.name)
+    writer.write_cell("{top}")
+    writer.write_cell("{bottom}")
+    writer.write_cell(entry.label)
+    for field in log.fields { writer.write_cell(entry.values.get(field) else "") }
+    writer.end_row()
   }
 
   writer.take_text().into_bytes()
@@ -29,7 +35,11 @@ pub fn encode(log: CoreLog) -> List<u8> {
 // The rows may be in any order, since people import logs from spreadsheets.
 pub fn decode(bytes: [u8]) -> CoreLog {
   text = bytes.utf8() else fail Damaged { reason: "it isn't UTF-8" }
-  var entries = read_entries(text) catch e {
+  var log = CoreLog.new()
+  var entries = {
+    read_fields(text, edit log)
+    read_entries(text, log.fields)
+  } catch e {
     fail match e {
       Damaged(damaged) => damaged
       csv.ParseError(error) => Damaged { reason: "{error}" }
@@ -39,7 +49,6 @@ pub fn decode(bytes: [u8]) -> CoreLog {
 
   // In this order each one goes at the end of the log, which is quickest.
   entries.sort_by(entry => (entry.kind is :sample, entry.stretch.top))
-  var log = CoreLog.new()
   for entry in entries {
     log.insert(entry) catch overlap { fail Damaged { reason: "{overlap}" } }
   }
@@ -47,20 +56,54 @@ pub fn decode(bytes: [u8]) -> CoreLog {
   log
 }
 
-fn read_entries(text: Str) -> List<Entry> {
-  var reader = csv.named_reader(text, ','), entries = List<Entry>()
-
-  // Another column is refused, because the next save would drop it.
-  if reader.names != columns {
-    fail Damaged { reason: "its first line has to be {columns.join(",")}" }
+// A named reader would refuse a repeated column too, but wouldn't say which.
+fn read_fields(text: Str, edit log: CoreLog) {
+  var header = csv.reader(text, ',')
+  if not header.next() or header.row.first_items(fixed_columns.size) != fixed_columns {
+    fail Damaged { reason: "its first line has to begin with {fixed_columns.join(",")}" }
   }
 
+  for at in fixed_columns.size..header.row.size {
+    name = header.row[at]
+    if header.row[..at].has(name) { fail Damaged { reason: "two columns are called {name}" } }
+    field = Field.of(name) else fail Damaged {
+      reason: "column {at + 1} is called \"{name}\", which isn't one word without control characters",
+    }
+
+    log.add_field(field)
+  }
+}
+
+fn read_entries(text: Str, columns: [Field]) -> List<Entry> {
+  claim if succeeds {
+    every entry in result { entry.fits_columns(columns) }
+  }
+
+  var reader = csv.named_reader(text, ','), entries = List<Entry>()
   while reader.next() {
     row = reader.decode<Row>()
     stretch = Stretch.between(row.from, row.to)
       else fail Damaged { reason: "line {reader.line}: {row.from} isn't above {row.to}" }
-    entries.push(Entry { kind: row.kind, stretch, label: row.label })
+    entries.push(Entry {
+      kind: row.kind,
+      stretch,
+      label: row.label,
+      values: read_values(reader, columns),
+    })
   }
 
   entries
+}
+
+fn read_values(reader: csv.Reader, columns: [Field]) -> Values {
+  var values = Values.new()
+  for at, field in columns {
+    cell = reader.row[fixed_columns.size + at]
+    if cell.is_blank() { continue }
+    value = Value.of(cell)
+      else fail Damaged { reason: "line {reader.line}: column {field} has a control character" }
+    values.set(field, value)
+  }
+
+  values
 }
