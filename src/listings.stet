@@ -1,12 +1,23 @@
 // Tables for people to read.
 import unicode
+import ./fields { Field }
 import ./logs { Entry }
 import ./roster { Card }
 
-pub fn entries(listed: [Entry]) -> Text {
+// Each entry's values go under its row, in the order of `columns`.
+pub fn entries(listed: [Entry], columns: [Field]) -> Text {
   if listed.is_empty() { return "nothing is logged\n" }
   rows = listed.map(entry => entry_row(entry))
-  unicode.format_table(rows, [:left, :right, :right, :left])
+  lined_up = unicode.format_table(rows, [:left, :right, :right, :left])
+  var text = ""
+  for at, row in lined_up.lines() {
+    text.add("{row}\n")
+    for field in columns {
+      if listed[at].values.get(field) is some(value) { text.add("  {field}: {value}\n") }
+    }
+  }
+
+  text
 }
 
 fn entry_row(entry: Entry) -> List<Text> {

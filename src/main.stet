@@ -84,7 +84,7 @@ fn run(command: Command) -> Ending {
     :session(folder, editing) => return edit_hole(Hole { folder: folder.path() }, editing)
     :show(folder) => {
       log = Hole { folder: folder.path() }.read_log()
-      io.write_stdout(listings.entries(log.entries))
+      io.write_stdout(listings.entries(log.entries, log.fields))
     }
     :chart(folder, Charting { from, to, rows }) => {
       hole = Hole { folder: folder.path() }

@@ -141,7 +141,7 @@ fn answer(edit session: Session, line: [u8]) -> Bool {
     :narrow(kept) => session.narrow(kept)
     :show => {
       inside = session.draft.log.entries.filter(entry => entry.stretch.overlaps(held))
-      io.write_stdout(listings.entries(inside))
+      io.write_stdout(listings.entries(inside, session.draft.log.fields))
     }
     :chart(window) => {
       session.catch_up()

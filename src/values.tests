@@ -1,0 +1,55 @@
+// Fields and their values, with the real main on a simulated machine.
+import server/scenarios { CommandResult, read_file, run_command, write_file }
+import ./scenes { ask, start_session, with_hole }
+
+const described_log = """
+  kind,from,to,label,note,colour,Au
+  rock,0.00,10.00,sand,"soft,  wet",red,
+  rock,10.00,20.00,shale,,,
+  rock,20.00,30.00,basalt,,green,
+  sample,18.00,22.00,S1,,,0.50
+
+  """
+
+fn with_described_hole(scene: fn()) {
+  with_hole(() => {
+    write_file("h/log.csv", described_log)
+    scene()
+  })
+}
+
+test "both kinds of show put each value under its row, in column order" with scenarios {
+  with_described_hole(() => {
+    expect run_command("show h").stdout == """
+      rock     0.00  10.00  sand
+        note: soft,  wet
+        colour: red
+      rock    10.00  20.00  shale
+      rock    20.00  30.00  basalt
+        colour: green
+      sample  18.00  22.00  S1
+        Au: 0.50
+
+      """
+
+    expect ask(start_session("0 10"), "show")
+      == "rock  0.00  10.00  sand\n  note: soft,  wet\n  colour: red"
+  })
+}
+
+test "a save keeps every column and value" with scenarios {
+  with_described_hole(() => {
+    expect run_command("edit h 0 10", input: "relabel 5 grit\nsave\n").exit_code == 0
+    expect read_file("h/log.csv") == described_log.replace("sand", "grit")
+  })
+}
+
+test "a log with a repeated column is refused as damaged" with scenarios {
+  with_hole(() => {
+    write_file("h/log.csv", "kind,from,to,label,colour,colour\nrock,0,12,laterite,red,brown\n")
+    expect run_command(each("init h", "show h", "edit h 0 10")) == CommandResult {
+      exit_code: 2,
+      stderr: "corelog: the log can't be read: two columns are called colour\n",
+    }
+  })
+}
