@@ -19,8 +19,7 @@ pub fn described(take entry: Entry, values: List<(Field, Value)>) -> Entry {
 }
 
 pub fn log_of(entries: [Entry], columns: List<Field> = []) -> CoreLog {
-  var log = CoreLog.new()
-  for field in columns { log.add_field(field) }
+  var log = CoreLog.new().with_fields(columns)
   for entry in entries { log.insert(entry) }
   log
 }

@@ -42,6 +42,49 @@ test "a save is all or nothing, whatever fails" with scenarios {
   )
 }
 
+test "adding a field undoes no save and no other field, and none undoes it" with scenarios {
+  (other, input) = each(("edit h 0 10", "split 4\nsave\n"), ("fields h note", ""))
+  with_hole(
+    () => check_concurrent(
+      "fields h colour",
+      other,
+      reads: ["show h", "fields h"],
+      busy: ["stuck"],
+      second_input: input,
+    )
+  )
+}
+
+test "adding fields is all or nothing, whatever fails" with scenarios {
+  with_hole(() => check_all_or_nothing("fields h colour note", reads: ["show h", "fields h"]))
+}
+
+test "adding a field waits its turn behind a stopped save, but not for long" with scenarios {
+  with_hole(() => {
+    operation = each(1..=80)
+    (ann, added) = sim.pause_at_file_operation(
+      operation,
+      1h,
+      () => run_command("edit h 0 10", input: "split 4\nsave\n"),
+      _ => {
+        began = Clock.monotonic()
+        result = run_command("fields h colour")
+        expect Clock.monotonic() - began < 11s
+        result
+      },
+    )
+
+    expect ann.exit_code == 0 and saved().size == 5
+    if added is some(result) {
+      is_refused = result.exit_code == 3 and result.stderr.contains("another save has been stuck")
+      expect result.exit_code == 0 or is_refused
+      expect run_command("fields h").stdout == if is_refused { "no fields\n" } else { "colour\n" }
+    }
+
+    if operation == 80 { expect added is none }  // So no operation was left out.
+  })
+}
+
 test "whatever fails, each save that was confirmed is kept" with scenarios {
   with_hole(() => {
     scripts = [("0 10", "5"), ("10 20", "15"), ("20 30", "25")]

@@ -3,15 +3,27 @@
 // Every log begins with these, so no field can have their names.
 pub const fixed_columns: List<Text> = ["kind", "from", "to", "label"]
 
-pub type Field = Text
-  where is_field_name(it),
-    "has to be one word without control characters, and not kind, from, to or label"
+pub type Field = Text where is_field_name(it)
 
 fn is_field_name(name: Str) -> Bool {
   not name.is_blank()
     and not name.chars.any(c => c.is_space() or c.is_unsafe_to_print())
     and not fixed_columns.has(name)
 }
+
+pub data BadName { name: Text }
+
+pub BadName is Shown {
+  fn text(self) -> Text {
+    if fixed_columns.has(@name) {
+      return "{@name} is a column of every log, and can't be a field"
+    }
+
+    "\"{@name}\" isn't one word without control characters"
+  }
+}
+
+pub fn field_named(name: Str) -> Field { Field.of(name) else fail BadName { name } }
 
 pub type Value = Text where not it.is_blank() and not it.chars.any(c => c.is_unsafe_to_print())
 

@@ -3,6 +3,7 @@ import file_details
 import io
 import system { Stat }
 import ./drafts { Draft }
+import ./fields { Field }
 import ./log_format
 import ./logs { CoreLog }
 
@@ -95,4 +96,36 @@ pub fn Hole.save(self, draft: Draft) -> CoreLog {
   }
 
   merged
+}
+
+// Adds an empty column for each new name, and returns the log as it is then. It takes its turn with
+// the saves, so neither undoes the other.
+pub fn Hole.add_fields(self, names: [Field]) -> CoreLog {
+  claim never uses files except [io.update]
+  claim io.update.calls.size == 1
+  claim before io.update(path, _, wait, _) { path == @log_file() and wait <= 10s }
+  claim if succeeds { io.update returned _ }
+  claim if succeeds {
+    last log_format.decode returned found and result == found.with_fields(names)
+  }
+
+  var log = CoreLog.new()
+  io.update(@log_file(), wait: save_patience, saved => {
+    // What's written is the very log that it replaces, with those fields.
+    claim if succeeds {
+      saved is some(found)
+        and log == log_format.decode(found).with_fields(names)
+        and (result == log_format.encode(log)
+          or (result == found and log == log_format.decode(found)))
+    }
+
+    bytes = saved else fail io.error(@log_file(), :missing)
+    current = log_format.decode(bytes)
+    log = current.with_fields(names)
+    if log.fields == current.fields { copy bytes } else { log_format.encode(log) }
+  }) catch io.Error { reason: :busy, .. } {
+    fail SaveIsBusy {}
+  }
+
+  log
 }

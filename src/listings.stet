@@ -24,6 +24,11 @@ fn entry_row(entry: Entry) -> List<Text> {
   [entry.kind.name, "{entry.stretch.top}", "{entry.stretch.bottom}", entry.label]
 }
 
+pub fn field_names(names: [Field]) -> Text {
+  if names.is_empty() { return "no fields\n" }
+  "{names.join("\n")}\n"
+}
+
 pub fn cards(listed: [Card]) -> Text {
   if listed.is_empty() { return "nothing is claimed\n" }
   rows = listed.map(card => card_row(card))

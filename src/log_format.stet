@@ -1,7 +1,7 @@
 // A log as CSV, which is how it's kept on disk.
 import csv
 import ./depths { Depth, Stretch }
-import ./fields { Field, Value, Values, fixed_columns }
+import ./fields { Field, Value, Values, field_named, fixed_columns }
 import ./logs { CoreLog, Entry, Kind, Label }
 
 data Row { kind: Kind, from: Depth, to: Depth, label: Label }
@@ -37,7 +37,7 @@ pub fn decode(bytes: [u8]) -> CoreLog {
   text = bytes.utf8() else fail Damaged { reason: "it isn't UTF-8" }
   var log = CoreLog.new()
   var entries = {
-    read_fields(text, edit log)
+    log = log.with_fields(read_fields(text))
     read_entries(text, log.fields)
   } catch e {
     fail match e {
@@ -57,8 +57,8 @@ pub fn decode(bytes: [u8]) -> CoreLog {
 }
 
 // A named reader would refuse a repeated column too, but wouldn't say which.
-fn read_fields(text: Str, edit log: CoreLog) {
-  var header = csv.reader(text, ',')
+fn read_fields(text: Str) -> List<Field> {
+  var header = csv.reader(text, ','), names = List<Field>()
   if not header.next() or header.row.first_items(fixed_columns.size) != fixed_columns {
     fail Damaged { reason: "its first line has to begin with {fixed_columns.join(",")}" }
   }
@@ -66,12 +66,11 @@ fn read_fields(text: Str, edit log: CoreLog) {
   for at in fixed_columns.size..header.row.size {
     name = header.row[at]
     if header.row[..at].has(name) { fail Damaged { reason: "two columns are called {name}" } }
-    field = Field.of(name) else fail Damaged {
-      reason: "column {at + 1} is called \"{name}\", which isn't one word without control characters",
-    }
-
-    log.add_field(field)
+    field = field_named(name) catch bad { fail Damaged { reason: "column {at + 1}: {bad}" } }
+    names.push(field)
   }
+
+  names
 }
 
 fn read_entries(text: Str, columns: [Field]) -> List<Entry> {

@@ -10,7 +10,7 @@ test "a log is written one entry to a line" {
 test "what's written reads back the same" (columns: List<Field>, entries: List<Entry>) {
   var log = log_of([], columns)
   for entry in entries {
-    for cell in entry.values.cells { log.add_field(cell.field) }
+    log = log.with_fields(entry.values.cells.map(cell => cell.field))
     if not log.entries.any(other => other.clashes_with(entry)) { log.insert(entry) }
   }
 
@@ -81,9 +81,9 @@ test "a bad name or value is refused, naming its column" {
   (rest, reason) = each(
     ("colour,note,colour\n", "two columns are called colour"),
     ("label\n", "two columns are called label"),
-    ("grain size\n", "column 5 is called \"grain size\""),
-    ("a\u{7}\n", "column 5 is called \"a\u{7}\""),
-    ("note,\n", "column 6 is called \"\""),
+    ("grain size\n", "column 5: \"grain size\""),
+    ("a\u{7}\n", "column 5: \"a\u{7}\""),
+    ("note,\n", "column 6: \"\""),
     ("Au,note\nrock,0,5,a,1,b\tc\n", "line 2: column note has"),
     ("note\nrock,0,5,a,\"b\nc\"\n", "line 2: column note has"),
   )

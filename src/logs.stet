@@ -70,12 +70,17 @@ pub NoColumn is Shown {
 
 pub fn CoreLog.new() -> CoreLog { CoreLog {} }
 
-// Adds an empty column at the end, unless the log already has that field.
-pub fn CoreLog.add_field(edit self, field: Field) {
-  claim @fields == if (old @fields).has(field) { old @fields } else { old @fields + [field] }
-  claim @entries == old @entries
+// Returns the log with an empty column at the end for each name that's new.
+pub fn CoreLog.with_fields(self, names: [Field]) -> CoreLog {
+  claim result.entries == @entries
+  claim result.fields.size >= @fields.size and result.fields[..@fields.size] == @fields
+  claim every field: Field {
+    result.fields.has(field) == (@fields.has(field) or names.has(field))
+  }
 
-  @fields.push_unique(field)
+  var log = copy self
+  for name in names { log.fields.push_unique(name) }
+  log
 }
 
 // Where the entry is, or would go.

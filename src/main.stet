@@ -7,7 +7,8 @@ import ./charts
 import ./depth_locks { DepthLock }
 import ./depths { Depth, Stretch }
 import ./drafts { Draft }
-import ./holes { Hole }
+import ./fields { field_named }
+import ./holes { Hole, SaveIsBusy }
 import ./listings
 import ./logs { Label }
 import ./prompt { Ending }
@@ -36,13 +37,14 @@ claim before io.File.read_all(file, _) {
   any file_details.open_regular_file(_) returned opened { identical(opened, file) }
 }
 
-// Only a session's save replaces the log. The rest is for a new hole, the locks and the cards.
-// So only a narrowing unlocks depths.
+// Only a session's save, or adding fields, replaces the log. The rest is for a new hole, the locks
+// and the cards. So only a narrowing unlocks depths.
 claim never uses Hole.save except [Session.save]
 
 claim never uses files except [
   files.read,
   Hole.save,
+  Hole.add_fields,
   Hole.set_up,
   io.open_to_write,
   depth_locks.lock_bytes,
@@ -60,6 +62,8 @@ type Command =
   | show(hole: cli.File)             // list the saved intervals and samples
   | chart(hole: cli.File, Charting)  // draw a strip chart, with the gaps and the active claims
   | who(hole: cli.File)              // list who holds which depths
+  // add an empty column for each new name, and list the log's fields
+  | fields(hole: cli.File, names: List<Text>)
 
 data Editing {
   from: Depth,
@@ -91,6 +95,12 @@ fn run(command: Command) -> Ending {
       io.write_stdout(charts.draw(hole.read_log(), roster.active(hole), from, to, rows))
     }
     :who(folder) => io.write_stdout(listings.cards(roster.active(Hole { folder: folder.path() })))
+    :fields(folder, names) => {
+      hole = Hole { folder: folder.path() }
+      wanted = names.map(name => field_named(name))
+      log = if wanted.is_empty() { hole.read_log() } else { hole.add_fields(wanted) }
+      io.write_stdout(listings.field_names(log.fields))
+    }
   }
 
   :done
@@ -116,7 +126,10 @@ fn login_name() -> Label? { Label.of("{try Env.get("USER")}") }
 pub fn main() -> u8 {
   command = cli.read<Command>("corelog") catch e { return cli.report(e) }
   ending = run(command) catch e {
-    prompt.report(if e is Blocked(_) | NoSeat(_) { :busy } else { :file_trouble }, "{e}")
+    prompt.report(
+      if e is Blocked(_) | NoSeat(_) | SaveIsBusy(_) { :busy } else { :file_trouble },
+      "{e}",
+    )
   }
 
   ending.exit_code

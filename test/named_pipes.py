@@ -11,11 +11,11 @@ UNSAVED = "split 4\nsample 1 2 S1\n"
 
 # For each file, the commands and the session's lines that are refused while it's a pipe.
 REFUSED = {
-    "log.csv": (["init", "edit", "show", "chart"], EDITS + ["widen 0 30", "chart", "save", "revert"]),
+    "log.csv": (["init", "edit", "show", "chart", "fields"], EDITS + ["widen 0 30", "chart", "save", "revert"]),
     "sessions/0": (["chart", "who"], ["widen 0 30", "chart", "who"]),
     "depths.lock": (["init", "edit"], EDITS + ["widen 0 30", "save"]),
 }
-COMMANDS = [["init"], ["edit", "40", "50"], ["show"], ["chart"], ["who"]]
+COMMANDS = [["init"], ["edit", "40", "50"], ["show"], ["chart"], ["who"], ["fields"], ["fields", "Au"]]
 LINES = EDITS + ["widen 0 30", "show", "chart", "who", "unsaved", "help", "save", "revert"]
 
 
