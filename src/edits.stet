@@ -1,6 +1,6 @@
 // What a geologist can do to a log. Who may do it is decided in territory.stet.
 import ./depths { Depth, Stretch }
-import ./fields { Field, Value, Values }
+import ./fields { Field, Value, Values, find_field }
 import ./logs { Change, CoreLog, Entry, Kind, Label }
 
 pub type Edit =
@@ -11,6 +11,7 @@ pub type Edit =
   | join(at: Depth, label: Label?)
   | move(at: Depth, to: Depth)
   | resample(at: Depth, to: Stretch)
+  | describe(kind: Kind, at: Depth, field: Text, value: Value?)  // also annotate, for a sample
 
 // Why an edit makes no sense for a log.
 pub type Mistake =
@@ -46,7 +47,8 @@ pub fn Edit.touches(self, stretch: Stretch) -> Bool {
       | :split(at)
       | :join(at, _)
       | :move(at, _)
-      | :resample(at, _) => stretch.top <= at <= stretch.bottom
+      | :resample(at, _)
+      | :describe(_, at, _, _) => stretch.top <= at <= stretch.bottom
   }
 }
 
@@ -84,7 +86,7 @@ spec fn Edit.has_boundary_after(self, log: CoreLog, depth: Depth) -> Bool {
 spec fn Edit.may_change(self, entry: Entry) -> Bool {
   match self {
     :add(added) => entry == added
-    :remove(kind, at) => entry.kind == kind and entry.stretch.has(at)
+    :remove(kind, at) | :describe(kind, at, _, _) => entry.kind == kind and entry.stretch.has(at)
     :resample(at, to) => entry.kind is :sample and (entry.stretch.has(at) or entry.stretch == to)
     else => entry.kind is :rock
   }
@@ -120,6 +122,13 @@ pub fn Edit.change_to(self, log: CoreLog) -> Change {
     :resample(at, stretch) => {
       sample = find(log, :sample, at)
       Change { removed: [sample], added: [Entry { ..sample, stretch }] }
+    }
+    :describe(kind, at, name, value) => {
+      field = find_field(log.fields, name)
+      entry = find(log, kind, at)
+      var described = copy entry
+      described.values.set(field, value)
+      Change { removed: [entry], added: [described] }
     }
   }
 }

@@ -92,3 +92,16 @@ test "join is refused for the first column that differs, with a rock name or wit
     each(Edit.join(10, "silt"), Edit.join(10, none)),
   ) fails Mistake.different_values("note", "soft", "Soft")
 }
+
+test "describe and annotate set or clear one value of one entry" {
+  expect edited_with_values(shale, :describe(:rock, 10, "colour", "grey"))
+    == [red_sand, described(shale, [("colour", "grey")]), assayed]
+  expect edited_with_values(shale, :describe(:rock, 9, "colour", none))
+    == [described(sand, [("note", "soft")]), shale, assayed]
+  expect edited_with_values(shale, :describe(:sample, 9, "Au", "1.20"))
+    == [red_sand, shale, described(tagged, [("Au", "1.20")])]
+  expect edited_with_values(shale, :describe(:sample, 11, "Au", "1")) fails Mistake.nothing_there(
+    :sample,
+    11,
+  )
+}

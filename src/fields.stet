@@ -68,3 +68,20 @@ pub fn Values.set(edit self, field: Field, take value: Value?) {
   if @cells.get(at) is some(cell) and cell.field == field { _ = @cells.remove(at) }
   if value is some(given) { @cells.insert(at, Cell { field, value: given }) }
 }
+
+// A field that was asked for, and those that the log has.
+pub data UnknownField { name: Text, fields: List<Field> }
+
+pub UnknownField is Shown {
+  fn text(self) -> Text {
+    known = if @fields.is_empty() { "no fields" } else { @fields.join(", ") }
+    "there's no field called {@name}; the log has {known}"
+  }
+}
+
+pub fn find_field(fields: [Field], name: Str) -> Field {
+  claim succeeds == fields.any(field => field == name)
+  claim if succeeds { result == name and fields.has(result) }
+
+  fields.first_where(field => field == name) else fail UnknownField { name, fields }
+}

@@ -6,6 +6,7 @@ import system { FakeDisk }
 import unix { Process }
 import ./depths { Depth, Meters, Stretch }
 import ./edits { Edit }
+import ./fields { Field, Value }
 import ./holes { Hole }
 import ./logs { Entry, Kind, Label }
 import ./requests
@@ -16,7 +17,11 @@ with Process = unix.FakeProcess.new()
 
 const length = 16
 
-data Run { top: Int, bottom: Int, label: Label }
+// The hole gets these one at a time, as the sessions work.
+const field_names: List<Field> = ["note", "colour"]
+
+// There's a value, or none, for each of `field_names`.
+data Run { top: Int, bottom: Int, label: Label, values: List<Value?> = [none, none] }
 data Cell { rock: Run? = none, sample: Run? = none }
 
 // There's one more cell than the core is long, for what lies beyond its last boundary.
@@ -24,6 +29,7 @@ data Model {
   live: List<Cell> = List.filled(length + 1, Cell {}),
   saved: List<Cell> = List.filled(length + 1, Cell {}),
   owners: List<Int?> = List.filled(length + 1, none),
+  field_count: Size = 0,
 }
 
 fn Cell.get(self, kind: Kind) -> Run? {
@@ -51,7 +57,13 @@ fn Model.plan(self, who: Int, action: Edit) -> Plan? {
     :join(at, label) => {
       (some(upper), some(lower)) = sides(@live, at.units) else return none
       if label is none and upper.label != lower.label { return none }
-      joined = Run { top: upper.top, bottom: lower.bottom, label: label else upper.label }
+      var joined = Run { ..upper, bottom: lower.bottom, label: label else upper.label }
+      for column, value in lower.values {
+        if value is none { continue }
+        if upper.values[column] is not none and upper.values[column] != value { return none }
+        joined.values[column] = value
+      }
+
       Plan { out: [upper, lower], put: [joined], moved: [at.units] }
     }
     :move(at, to) => {
@@ -78,7 +90,18 @@ fn Model.plan(self, who: Int, action: Edit) -> Plan? {
     }
     :resample(at, to) => {
       run = try @live[at.units].sample
-      Plan { kind: :sample, out: [run], put: [run_of(to, run.label)] }
+      Plan {
+        kind: :sample,
+        out: [run],
+        put: [Run { ..run, top: to.top.units, bottom: to.bottom.units }],
+      }
+    }
+    :describe(kind, at, name, value) => {
+      column = try field_names[..@field_count].find_where(field => field == name)
+      run = try @live[at.units].get(kind)
+      var described = copy run
+      described.values[column] = value
+      Plan { kind, out: [run], put: [described] }
     }
   }
 }
@@ -168,7 +191,10 @@ fn runs(cells: [Cell]) -> List<(Kind, Run)> {
 }
 
 fn as_runs(entries: [Entry]) -> List<(Kind, Run)> {
-  entries.map(entry => (entry.kind, run_of(entry.stretch, entry.label)))
+  entries.map(entry => {
+    values = field_names.map(field => entry.values.get(field))
+    (entry.kind, Run { ..run_of(entry.stretch, entry.label), values })
+  })
 }
 
 fn run_of(stretch: Stretch, label: Label) -> Run {
@@ -179,7 +205,7 @@ fn any_edit(edit rng: random.Rng, held: Stretch) -> Edit {
   at = centimeters(inside(edit rng, held))
   stretch = short_stretch(edit rng, at.units)
   label: Label = if rng.below(2) == 0 { "sand" } else { "shale" }
-  match rng.below(12) {
+  match rng.below(16) {
     0..=2 => :add(Entry { kind: :rock, stretch, label })
     3 => :add(Entry { kind: :sample, stretch, label })
     4 => :remove(if rng.below(2) == 0 { :rock } else { :sample }, at)
@@ -187,6 +213,11 @@ fn any_edit(edit rng: random.Rng, held: Stretch) -> Edit {
     6 => :split(at)
     7 => :join(at, if rng.below(2) == 0 { label } else { none })
     8 => :resample(at, short_stretch(edit rng, max(at.units - rng.below(3), 0)))
+    9..=12 => {
+      values: List<Value?> = [none, "red", "grey"]
+      kind: Kind = if rng.below(4) == 0 { :sample } else { :rock }
+      :describe(kind, at, field_names[rng.below(2)], values[rng.below(3)])
+    }
     else => :move(at, centimeters((at.units + rng.below(5) - 2).clamp(0, length)))
   }
 }
@@ -202,6 +233,8 @@ fn line_for(action: Edit) -> Text {
     :join(at, none) => "join {at}"
     :move(at, to) => "move {at} {to}"
     :resample(at, to) => "resample {at} {to.top} {to.bottom}"
+    :describe(kind, at, field, value) =>
+      "{if kind is :rock { "describe" } else { "annotate" }} {at} {field} {value else ""}"
   }
 }
 
@@ -220,7 +253,7 @@ test "sessions agree with a model that has a cell for each centimeter" (seed: u6
   hole = Hole { folder: "h" }
   hole.set_up()
   var rng = random.new(seed), model = Model {}, open: List<Session?> = [none, none, none]
-  for _ in 0..200 {
+  for _ in 0..260 {
     who = rng.below(3)
     wanted = short_stretch(edit rng, rng.below(length))
     ends = [wanted.top.units, wanted.bottom.units - 1]
@@ -265,7 +298,14 @@ test "sessions agree with a model that has a cell for each centimeter" (seed: u6
       for at in model.cells_of(who) { model.owners[at] = none }
     }
 
-    expect as_runs(hole.read_log().entries) == runs(model.saved)
+    if model.field_count < field_names.size and rng.below(30) == 0 {
+      _ = hole.add_fields([field_names[model.field_count]])
+      model.field_count += 1
+    }
+
+    log = hole.read_log()
+    expect as_runs(log.entries) == runs(model.saved)
+    expect log.fields == field_names[..model.field_count]
   }
 }
 

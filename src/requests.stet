@@ -1,6 +1,7 @@
 // The lines that a geologist types in a session.
 import ./depths { Depth, Meters, Stretch }
 import ./edits { Edit }
+import ./fields { Value }
 import ./logs { Entry, Kind, Label }
 
 pub type Request =
@@ -26,6 +27,10 @@ pub const help = """
   sample FROM TO TAG    mark a stretch as sampled
   resample AT FROM TO   change the depths of the sample at AT
   unsample AT           remove the sample at AT
+  describe AT FIELD [VALUE]
+                        set a value on the interval at AT, or clear it
+  annotate AT FIELD [VALUE]
+                        set a value on the sample at AT, or clear it
   widen FROM TO         add these depths to your claim, and any in between
   narrow FROM TO        give up all of your claim but these depths
   show                  list what's in your claim, with your edits
@@ -45,6 +50,7 @@ pub type Unreadable =
   | not_a_depth(word: Text)
   | upside_down(top: Depth, bottom: Depth)
   | bad_label
+  | bad_value
 
 pub Unreadable is Shown {
   fn text(self) -> Text {
@@ -55,6 +61,7 @@ pub Unreadable is Shown {
       :not_a_depth(word) => "{word} isn't a depth in meters, to the centimeter"
       :upside_down(top, bottom) => "{top} isn't above {bottom}"
       :bad_label => "a label can't have control characters"
+      :bad_value => "a value can't be blank or have control characters"
     }
   }
 }
@@ -77,6 +84,8 @@ pub fn parse(line: [u8]) -> Request? {
     ["sample", top, bottom, _, ..] => :change(:add(entry(:sample, top, bottom, words[3..])))
     ["resample", at, top, bottom] => :change(:resample(depth(at), stretch(top, bottom)))
     ["unsample", at] => :change(:remove(:sample, depth(at)))
+    ["describe", at, field, ..] => :change(:describe(:rock, depth(at), field, value(words[3..])))
+    ["annotate", at, field, ..] => :change(:describe(:sample, depth(at), field, value(words[3..])))
     ["widen", top, bottom] => :widen(stretch(top, bottom))
     ["narrow", top, bottom] => :narrow(stretch(top, bottom))
     ["show"] => :show
@@ -112,6 +121,12 @@ fn stretch(top_word: Str, bottom_word: Str) -> Stretch {
 }
 
 fn label(words: [Str]) -> Label { Label.of(words.join(" ")) else fail Unreadable.bad_label }
+
+fn value(words: [Str]) -> Value? {
+  if words.is_empty() { return none }
+  given = Value.of(words.join(" ")) else fail Unreadable.bad_value
+  given
+}
 
 fn entry(kind: Kind, top: Str, bottom: Str, label_words: [Str]) -> Entry {
   Entry { kind, stretch: stretch(top, bottom), label: label(label_words) }

@@ -11,6 +11,10 @@ test "each edit is read" {
   expect parse("sample 1 2 S1") == :change(:add(sample(1, 2, "S1")))
   expect parse("resample 1 2 3") == :change(:resample(1, examples.stretch(2, 3)))
   expect parse("unsample 1") == :change(:remove(:sample, 1))
+  expect parse("describe 3 colour  red  #2 ") == :change(:describe(:rock, 3, "colour", "red #2"))
+  expect parse("describe 3 colour ") == :change(:describe(:rock, 3, "colour", none))
+  expect parse("annotate 1 Au 0.50") == :change(:describe(:sample, 1, "Au", "0.50"))
+  expect parse("annotate 1 Au") == :change(:describe(:sample, 1, "Au", none))
 }
 
 test "blank lines and comments ask for nothing" { expect parse(each("", " ", "# save")) is none }
@@ -26,6 +30,9 @@ test "a wrong line says what's wrong" {
   expect parse("spilt 3") fails Unreadable.unknown("spilt")
   expect parse("add 2 2 sand") fails Unreadable.upside_down(2, 2)
   expect parse("relabel 2 \u{1b}[2J") fails Unreadable.bad_label
+  expect parse("describe 2") fails Unreadable.usage("describe AT FIELD [VALUE]")
+  expect parse("annotate") fails Unreadable.usage("annotate AT FIELD [VALUE]")
+  expect parse("describe 2 note {each("\u{1b}[2J", "\u{a0}")}") fails Unreadable.bad_value
   expect parse([0xff]) fails Unreadable.not_utf8
 }
 

@@ -102,3 +102,52 @@ test "a save keeps a field that was added while its edits were unsaved" with sce
     expect run_command("show h").stdout.contains("grit")
   })
 }
+
+test "an open session can use a field as soon as it's added, and a typo adds none" with scenarios {
+  with_hole(() => {
+    ann = start_session("0 10")
+    expect ask(ann, "describe 5 colour red")
+      == "corelog: there's no field called colour; the log has no fields"
+    expect run_command("fields h colour note").exit_code == 0
+    expect ask(ann, "describe 5 colour red") == ""
+
+    typo = each("color", "Colour", "label")
+    expect ask(ann, "describe 5 {typo}{each(" grey", "")}")
+      == "corelog: there's no field called {typo}; the log has colour, note"
+    expect ask(ann, "save") == "saved"
+    expect read_file("h/log.csv")
+        ?.starts_with("kind,from,to,label,colour,note\nrock,0.00,10.00,sand,red,\n")
+      == true
+  })
+}
+
+test "describe and annotate are listed, reverted and in the help like any edit" with scenarios {
+  with_described_hole(() => {
+    ann = start_session("0 30")
+    shown = ask(ann, "show")
+    expect ask(ann, "describe  5 note\nannotate 20 Au  below   detection\nunsaved")
+      == "describe 5 note\nannotate 20 Au below detection"
+    expect ask(ann, "revert\nshow") == shown
+    expect ask(ann, "describe 5 colour blue\ndescribe 5 colour red\nunsaved")
+      == "nothing is unsaved"
+    expect ask(ann, "help").contains("\n{each("describe", "annotate")} AT FIELD [VALUE]\n")
+  })
+}
+
+test "a value needs its whole entry, and each sample that overlaps it" with scenarios {
+  with_described_hole(() => {
+    ann = start_session("18 19")
+    bob = start_session("21 22 --as bob")
+    (line, needed) =
+      each(("describe 18 colour grey", "10.00-22.00"), ("annotate 18 Au", "18.00-22.00"))
+    expect ask(ann, line) == "corelog: that needs {needed}, but bob holds 21.00-22.00"
+    expect ask(bob, "quit") == "" and ask(ann, line) == "holding {needed}"
+  })
+}
+
+test "a join that would lose a value says which" with scenarios {
+  with_described_hole(() => {
+    expect ask(start_session("0 30"), "join 10 silt\njoin 20 silt")
+      == "corelog: colour is \"red\" above and \"green\" below, so describe them alike first"
+  })
+}
