@@ -132,7 +132,7 @@ spec fn is_apart(draft: Draft, current: CoreLog) -> Bool {
 
 spec fn disturbs_nothing_new(draft: Draft, current: CoreLog) -> Bool {
   every entry in current.entries {
-    draft.base.entries.has(entry) or not territory.is_disturbed(entry, draft.base, draft.log)
+    draft.base.has_like(entry) or not territory.is_disturbed(entry, draft.base, draft.log)
   }
 }
 

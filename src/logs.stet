@@ -20,6 +20,11 @@ pub fn Entry.clashes_with(self, other: Entry) -> Bool {
   @kind == other.kind and @stretch.overlaps(other.stretch)
 }
 
+// Whether the two are the same, apart from their values.
+pub fn Entry.is_like(self, other: Entry) -> Bool {
+  @kind == other.kind and @stretch == other.stretch and @label == other.label
+}
+
 // A log has its rock intervals from the top down, and then its samples.
 fn Entry.is_before(self, kind: Kind, depth: Depth) -> Bool {
   if @kind == kind { @stretch.bottom <= depth } else { @kind is :rock }
@@ -96,6 +101,13 @@ pub fn CoreLog.has(self, entry: Entry) -> Bool {
 
   at = @position(entry)
   at < @entries.size and @entries[at] == entry
+}
+
+pub fn CoreLog.has_like(self, entry: Entry) -> Bool {
+  claim result == any other in @entries { other.is_like(entry) }
+
+  at = @position(entry)
+  at < @entries.size and @entries[at].is_like(entry)
 }
 
 pub fn CoreLog.insert(edit self, entry: Entry) {

@@ -67,11 +67,12 @@ pub spec fn is_disturbed(entry: Entry, log: CoreLog, edited: CoreLog) -> Bool {
 }
 
 // An entry that's new in `current`, and would have had to be held to make the change to `log`.
+// Other values don't make it new, since its depths were held for the change all the same.
 pub fn newcomer(log: CoreLog, edited: CoreLog, change: Change, current: CoreLog) -> Entry? {
   proved require change.is_difference(log, edited)
 
   claim (result is none) == every entry in current.entries {
-    log.entries.has(entry) or not is_disturbed(entry, log, edited)
+    log.has_like(entry) or not is_disturbed(entry, log, edited)
   }
 
   prove every entry: Entry {
@@ -81,7 +82,7 @@ pub fn newcomer(log: CoreLog, edited: CoreLog, change: Change, current: CoreLog)
   }
 
   if current == log { return none }  // This is the usual case, and much quicker than the search.
-  current.entries.first_where(entry => not log.has(entry) and is_affected(entry, change))
+  current.entries.first_where(entry => not log.has_like(entry) and is_affected(entry, change))
 }
 
 // A sample is affected by any change to the rock inside it, and an interval by the loss of a

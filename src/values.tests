@@ -151,3 +151,72 @@ test "a join that would lose a value says which" with scenarios {
       == "corelog: colour is \"red\" above and \"green\" below, so describe them alike first"
   })
 }
+
+test "a change by hand to an unsaved entry's value, or its column, is a conflict" with scenarios {
+  with_described_hole(() => {
+    without_au = described_log.replace(",Au\n", "\n").replace(",0.50\n", ",\n").replace(",\n", "\n")
+    (line, by_hand, changed) = each(
+      ("describe 5 note hard", described_log.replace("red", "pink"), "rock 0.00-10.00 sand"),
+      ("remove 5", described_log.replace("red", ""), "rock 0.00-10.00 sand"),
+      ("split 5", described_log.replace("colour", "hue"), "rock 0.00-10.00 sand"),
+      (
+        "describe 15 colour grey",
+        described_log.replace("colour", "Colour"),
+        "the colour column of rock 10.00-20.00 shale",
+      ),
+      ("describe 5 Au trace", without_au, "the Au column of rock 0.00-10.00 sand"),
+    )
+
+    ann = start_session("0 40")
+    expect ask(ann, line) == ""
+    write_file("h/log.csv", by_hand)
+    expect ask(ann, each("save", "split 25"))
+      == "corelog: {changed} was changed in the saved log while it was being edited here"
+    expect read_file("h/log.csv") == by_hand and ask(ann, "unsaved") == line
+
+    write_file("h/log.csv", described_log)
+    expect ask(ann, "save") == "saved"
+  })
+}
+
+test "new, reordered and unused columns merge, and the save has the file's order" with scenarios {
+  with_described_hole(() => {
+    ann = start_session("0 10")
+    expect ask(ann, "describe 5 colour pink") == ""
+    by_hand = """
+      kind,from,to,label,colour,new,note
+      rock,0.00,10.00,sand,red,,"soft,  wet"
+      rock,10.00,20.00,shale,,,
+      rock,20.00,30.00,basalt,green,,
+      sample,18.00,22.00,S1,,,
+
+      """
+
+    write_file("h/log.csv", by_hand)
+    expect ask(ann, "save") == "saved" and read_file("h/log.csv") == by_hand.replace("red", "pink")
+  })
+}
+
+test "another entry's value merges, even on a sample or a neighbor that the edit needed"
+    with scenarios {
+  with_described_hole(() => {
+    ann = start_session("0 40")
+    (line, row) = each(("describe 15 colour grey", "shale,,grey,"), ("remove 15", ""))
+    expect ask(ann, line) == ""
+    (was, now) = each(("0.50", "0.55"), ("green", "black"), (",Au", ",Au_ppm"))
+    write_file("h/log.csv", described_log.replace(was, now))
+    expect ask(ann, "save") == "saved"
+    expect read_file("h/log.csv")
+      == described_log.replace(was, now).replace("shale,,,", row).replace("rock,10.00,20.00,\n", "")
+  })
+}
+
+test "but a new tag or rock name there is still a conflict" with scenarios {
+  with_described_hole(() => {
+    ann = start_session("0 40")
+    expect ask(ann, "remove 15") == ""
+    (was, now) = each(("S1", "S2"), ("basalt", "tuff"))
+    write_file("h/log.csv", described_log.replace(was, now))
+    expect ask(ann, "save").contains("{now} was changed in the saved log")
+  })
+}
