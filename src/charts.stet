@@ -1,6 +1,7 @@
 // The strip chart: the core from the top down, with its gaps, samples and claims.
 import unicode
 import ./depths { Depth, Meters, Stretch }
+import ./fields { Field }
 import ./logs { CoreLog, Entry, Label }
 import ./roster { Card }
 
@@ -16,17 +17,25 @@ data Band { stretch: Stretch, rock: Entry?, sample: Entry?, cards: List<Card> }
 
 // Draws from `from` to `to`, or to the deepest depth that's logged or claimed. The chart is to a
 // scale of about `rows` rows, except that each band has at least one, so no gap is too thin to see.
-pub fn draw(log: CoreLog, cards: [Card], from: Depth, to: Depth?, rows: Rows) -> Text {
+// If `by` is given, each interval's value in that field stands in for its rock type.
+pub fn draw(
+  log: CoreLog,
+  cards: [Card],
+  from: Depth,
+  to: Depth?,
+  rows: Rows,
+  by: Field? = none,
+) -> Text {
   marks = boundaries(log, cards)
   window = Stretch.between(from, to else marks.last() else from)
     else return "nothing is logged or claimed below {from}\n"
 
-  var lines: List<List<Text>> = [["depth", "core", "rock", "sample", "claim"]]
+  var lines: List<List<Text>> = [["depth", "core", by else "rock", "sample", "claim"]]
   var rocks_seen = Map<Label, Size>(), unlogged: Meters = 0, above: Band? = none
   for stretch in cut(window, marks) {
     band = Band {
       stretch,
-      rock: log.entry_at(:rock, stretch.top),
+      rock: drawn_rock(log, stretch.top, by),
       sample: log.entry_at(:sample, stretch.top),
       cards: cards.filter(card => card.held.has(stretch.top)),
     }
@@ -43,6 +52,12 @@ pub fn draw(log: CoreLog, cards: [Card], from: Depth, to: Depth?, rows: Rows) ->
 
   lines.push(["{window.bottom}"])
   "{unicode.format_table(lines, [:right])}{unlogged} m of {window} isn't logged\n"
+}
+
+fn drawn_rock(log: CoreLog, depth: Depth, by: Field?) -> Entry? {
+  var rock = try log.entry_at(:rock, depth)
+  if by is some(field) { rock.label = rock.values.get(field) else "(none)" }
+  rock
 }
 
 // Every depth at which something begins or ends, in order.

@@ -1,4 +1,4 @@
-import ./examples { log_of, rock, sample, stretch }
+import ./examples { described, log_of, rock, sample, stretch }
 
 fn hole() -> CoreLog {
   log_of([rock(0, 10, "sand"), rock(10, 20, "shale"), rock(30, 40, "sand"), sample(5, 15, "S1")])
@@ -46,4 +46,23 @@ test "a gap of a centimeter shows in a hole of any depth" {
 test "an empty chart says so" {
   expect draw(CoreLog.new(), [], 0, none, 10) == "nothing is logged or claimed below 0.00\n"
   expect draw(hole(), [], 40, none, 10) == "nothing is logged or claimed below 40.00\n"
+}
+
+test "a chart by a field is the chart of a log with its values for rocks" {
+  red: List<(Field, fields.Value)> = [("colour", "red")]
+  tagged = described(sample(5, 15, "S1"), red)
+  log = log_of(
+    [
+      described(rock(0, 10, "sand"), red),
+      described(rock(10, 20, "shale"), red),
+      rock(30, 40, "sand"),
+      tagged,
+    ],
+    ["colour"],
+  )
+  as_rocks =
+    log_of([rock(0, 10, "red"), rock(10, 20, "red"), rock(30, 40, "(none)"), sample(5, 15, "S1")])
+  expect draw(log, [ann], 0, none, 10, "colour")
+    == draw(as_rocks, [ann], 0, none, 10).replace("rock  ", "colour")
+  expect draw(log, [ann], 0, none, 10) == draw(hole(), [ann], 0, none, 10)
 }

@@ -7,7 +7,7 @@ import ./charts
 import ./depth_locks { DepthLock }
 import ./depths { Depth, Stretch }
 import ./drafts { Draft }
-import ./fields { field_named }
+import ./fields { Field, field_named, find_field }
 import ./holes { Hole, SaveIsBusy }
 import ./listings
 import ./logs { Label }
@@ -76,11 +76,15 @@ data Charting {
   from: Depth = 0,
   to: Depth?,  // where to stop, if not at the deepest depth that's logged or claimed
   rows: charts.Rows = charts.usual_rows,  // the height to scale it to
+  by: Text?,  // a field whose values to draw in place of the rock types
 } where to is not some(bottom) or from < bottom, "--from has to be above --to"
 
 Command is cli.Cli { session as "edit" }
 Editing is cli.Cli { from as "FROM", to as "TO", name as "--as NAME" }
-Charting is cli.Cli { from as "--from DEPTH", to as "--to DEPTH" }
+
+Charting is cli.Cli {
+  from as "--from DEPTH", to as "--to DEPTH", by as "--by FIELD"
+}
 
 fn run(command: Command) -> Ending {
   match command {
@@ -90,9 +94,11 @@ fn run(command: Command) -> Ending {
       log = Hole { folder: folder.path() }.read_log()
       io.write_stdout(listings.entries(log.entries, log.fields))
     }
-    :chart(folder, Charting { from, to, rows }) => {
+    :chart(folder, Charting { from, to, rows, by }) => {
       hole = Hole { folder: folder.path() }
-      io.write_stdout(charts.draw(hole.read_log(), roster.active(hole), from, to, rows))
+      log = hole.read_log()
+      field: Field? = if by is some(name) { find_field(log.fields, name) } else { none }
+      io.write_stdout(charts.draw(log, roster.active(hole), from, to, rows, field))
     }
     :who(folder) => io.write_stdout(listings.cards(roster.active(Hole { folder: folder.path() })))
     :fields(folder, names) => {

@@ -220,3 +220,13 @@ test "but a new tag or rock name there is still a conflict" with scenarios {
     expect ask(ann, "save").contains("{now} was changed in the saved log")
   })
 }
+
+test "a chart by an unknown field is refused, even if there's nothing to draw" with scenarios {
+  with_described_hole(() => {
+    name = each("color", "label")
+    expect run_command("chart h --by {name} --from {each(0, 99)}") == CommandResult {
+      exit_code: 2,
+      stderr: "corelog: there's no field called {name}; the log has note, colour, Au\n",
+    }
+  })
+}
