@@ -230,3 +230,118 @@ test "a chart by an unknown field is refused, even if there's nothing to draw" w
     }
   })
 }
+
+test "a hole is imported, described, listed and charted" with scenarios {
+  with_hole(() => {
+    imported = """
+      kind,from,to,label,colour,note
+      rock,0,12,laterite,red brown,"pisolitic,  hard"
+      rock,12,30,saprolite,,
+      rock,30,60,basalt,green,
+      sample,28,36,RC1042,,0.50
+
+      """
+
+    write_file("h/log.csv", imported)
+    expect run_command("init h") == CommandResult {}
+    expect run_command("fields h weathering colour Au_ppm")
+      == CommandResult { stdout: "colour\nnote\nweathering\nAu_ppm\n" }
+
+    first =
+      "describe 12  weathering  highly   weathered\nannotate 30 Au_ppm 1.20\nunsaved\nshow\nsave\n"
+    expect run_command("edit h 12 30", input: first) == CommandResult {
+      stdout: """
+        holding 12.00-30.00
+        holding 12.00-36.00
+        describe 12 weathering highly weathered
+        annotate 30 Au_ppm 1.20
+        rock    12.00  30.00  saprolite
+          weathering: highly weathered
+        rock    30.00  60.00  basalt
+          colour: green
+        sample  28.00  36.00  RC1042
+          note: 0.50
+          Au_ppm: 1.20
+        saved
+
+        """,
+    }
+
+    second = """
+      split 5
+      describe 5 colour yellow
+      join 5 laterite
+      show
+      describe 5 colour
+      describe 5 weathering complete
+      join 5
+      move 12 13.5
+      relabel 0 ferricrete
+      resample 30 28 35
+      save
+
+      """
+
+    expect run_command("edit h 0 12 --keep-going", input: second) == CommandResult {
+      exit_code: 1,
+      stdout: """
+        holding 0.00-12.00
+        rock  0.00   5.00  laterite
+          colour: red brown
+          note: pisolitic,  hard
+        rock  5.00  12.00  laterite
+          colour: yellow
+          note: pisolitic,  hard
+        holding 0.00-36.00
+        saved
+
+        """,
+      stderr: "corelog: colour is \"red brown\" above and \"yellow\" below, so describe them alike first\n",
+    }
+
+    third =
+      "describe 0 colour grey\ndescribe 13 colour red brown\nunsaved\ndescribe 0 color grey\nsave\n"
+    expect run_command("edit h 0 13.5", input: third) == CommandResult {
+      exit_code: 1,
+      stdout: "holding 0.00-13.50\nnothing is unsaved\n",
+      stderr: """
+        corelog: there's no field called color; the log has colour, note, weathering, Au_ppm
+        corelog: stopped at line 4
+
+        """,
+    }
+
+    expect run_command("show h") == CommandResult {
+      stdout: """
+        rock     0.00  13.50  ferricrete
+          colour: red brown
+          note: pisolitic,  hard
+          weathering: complete
+        rock    13.50  30.00  saprolite
+          weathering: highly weathered
+        rock    30.00  60.00  basalt
+          colour: green
+        sample  28.00  35.00  RC1042
+          note: 0.50
+          Au_ppm: 1.20
+
+        """,
+    }
+
+    expect run_command("chart h --by colour --to 66 --rows 6") == CommandResult {
+      stdout: """
+        depth  core        colour     sample    claim
+         0.00  |........|  red brown
+        13.50  |--------|  (none)
+        28.00  |--------|             # RC1042
+        30.00  |vvvvvvvv|  green      #
+        35.00  |vvvvvvvv|
+               |vvvvvvvv|
+        60.00              << GAP >>
+        66.00
+        6.00 m of 0.00-66.00 isn't logged
+
+        """,
+    }
+  })
+}
