@@ -93,6 +93,8 @@ fn CoreLog.position(self, entry: Entry) -> Size {
   claim result <= @entries.size
   claim every i, other in @entries { other.precedes(entry) == (i < result) }
 
+  // As a file is read, each entry goes at the end, and needs no search.
+  if @entries.last() is some(last) and last.precedes(entry) { return @entries.size }
   @entries.partition_point(other => other.precedes(entry))
 }
 
