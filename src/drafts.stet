@@ -60,6 +60,10 @@ pub type Outcome = applied | needs(Stretch)
 pub fn Draft.apply(edit self, action: Edit, held: Stretch) -> Outcome {
   claim @base == old @base
   claim if succeeds and result is :applied { action.turns(old @log, @log) }
+  claim if succeeds and result is :applied {
+    action.turns_values(old @log, @log) and action.loses_no_value(old @log, @log)
+  }
+
   claim if fails or result is :needs(_) { @log == old @log }
   claim if succeeds and result is :needs(wider) { wider.covers(held) and wider != held }
 
@@ -88,6 +92,22 @@ pub fn Draft.apply(edit self, action: Edit, held: Stretch) -> Outcome {
     every entry: Entry {
       if sample.kind is :sample and entry.stretch.overlaps(sample.stretch) {
         @log.entries.has(entry) == (old @log).entries.has(entry) or held.covers(sample.stretch)
+      }
+    }
+  }
+
+  // A value only changes if all of its entry is held, and every sample that overlaps that.
+  claim every entry in (old @log).entries {
+    every depth: Depth {
+      every field: Field {
+        if entry.stretch.has(depth)
+            and @log.value_at(entry.kind, depth, field) != entry.values.get(field) {
+          held.covers(entry.stretch) and every sample in (old @log).entries {
+            sample.kind is :rock
+              or not sample.stretch.overlaps(entry.stretch)
+              or held.covers(sample.stretch)
+          }
+        }
       }
     }
   }
@@ -140,6 +160,13 @@ spec fn has_columns_for(draft: Draft, current: CoreLog) -> Bool {
   every entry in draft.log.entries {
     not draft.has_edited(entry) or entry.fits_columns(current.fields)
   }
+}
+
+spec fn differs_in_other_values(draft: Draft, current: CoreLog) -> Bool {
+  (every entry in current.entries { draft.base.has_like(entry) })
+    and (every entry in draft.base.entries {
+      not draft.has_edited(entry) or current.entries.has(entry)
+    })
 }
 
 spec fn is_untouched(held: Stretch, log: CoreLog, current: CoreLog) -> Bool {
@@ -209,6 +236,9 @@ pub fn Draft.merged_into(self, current: CoreLog) -> CoreLog {
       succeeds
     }
   }
+
+  // So does any change to the columns, or to the values of entries that weren't edited.
+  claim if has_columns_for(self, current) and differs_in_other_values(self, current) { succeeds }
 
   removed = @base.entries.filter(entry => not @log.has(entry))
   added = @log.entries.filter(entry => not @base.has(entry))

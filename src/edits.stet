@@ -105,9 +105,72 @@ pub spec fn Edit.turns(self, log: CoreLog, edited: CoreLog) -> Bool {
     }
 }
 
+// What a field should have at a depth once the edit is made.
+spec fn Edit.value_after(self, log: CoreLog, kind: Kind, depth: Depth, field: Field) -> Value? {
+  here = log.entry_at(kind, depth)?.stretch
+  match self {
+    :add(entry) if kind == entry.kind and entry.stretch.has(depth) => entry.values.get(field)
+    :remove(removed, at) if kind == removed and here is some(whole) and whole.has(at) => none
+    :describe(described, at, name, value)
+      if kind == described and field == name and here is some(whole) and whole.has(at) => value
+    :join(at, _) if kind is :rock and here is some(half) and half.has_end_at(at) =>
+      value_above(log, at, field) else log.value_at(:rock, at, field)
+    :move(at, to) if kind is :rock and to <= depth < at => log.value_at(:rock, at, field)
+    :move(at, to) if kind is :rock and at <= depth < to => value_above(log, at, field)
+    :resample(at, to) if kind is :sample and to.has(depth) => log.value_at(:sample, at, field)
+    :resample(at, _) if kind is :sample and here is some(whole) and whole.has(at) => none
+    else => log.value_at(kind, depth, field)
+  }
+}
+
+spec fn value_above(log: CoreLog, at: Depth, field: Field) -> Value? {
+  if at > 0 { log.value_at(:rock, at - 0.01, field) } else { none }
+}
+
+// Whether `edited` has the right value in every field, at every depth.
+pub spec fn Edit.turns_values(self, log: CoreLog, edited: CoreLog) -> Bool {
+  every kind: Kind {
+    every depth: Depth {
+      every field: Field {
+        edited.value_at(kind, depth, field) == @value_after(log, kind, depth, field)
+      }
+    }
+  }
+}
+
+// Whether the edit removes this entry, or names this field of it.
+spec fn Edit.gives_up(self, entry: Entry, field: Field) -> Bool {
+  match self {
+    :remove(kind, at) => entry.kind == kind and entry.stretch.has(at)
+    :describe(kind, at, name, _) => entry.kind == kind and entry.stretch.has(at) and name == field
+    else => false
+  }
+}
+
+// Whether every other value is still on an entry at some of its old depths, or where it was sent.
+pub spec fn Edit.loses_no_value(self, log: CoreLog, edited: CoreLog) -> Bool {
+  every entry in log.entries {
+    every field: Field {
+      entry.values.get(field) is none or @gives_up(entry, field) or any heir in edited.entries {
+        heir.kind == entry.kind
+          and heir.values.get(field) == entry.values.get(field)
+          and (heir.stretch.overlaps(entry.stretch)
+            or (self is :resample(at, to) and entry.stretch.has(at) and heir.stretch == to))
+      }
+    }
+  }
+}
+
 // Works out what the edit would remove and add. `CoreLog.after` checks that the additions fit.
 pub fn Edit.change_to(self, log: CoreLog) -> Change {
   claim if succeeds and log.after(result) returns edited { @turns(log, edited) } by { cases self }
+  claim if succeeds and log.after(result) returns edited { @turns_values(log, edited) } by {
+    cases self
+  }
+
+  claim if succeeds and log.after(result) returns edited { @loses_no_value(log, edited) } by {
+    cases self
+  }
 
   match self {
     :add(entry) => Change { added: [entry] }
@@ -172,6 +235,17 @@ fn join(log: CoreLog, at: Depth, label: Label?) -> Change {
 
 // It goes through the fields in column order, so that a refusal names the first that differs.
 fn joined_values(upper: Values, lower: Values, columns: [Field]) -> Values {
+  claim if succeeds {
+    every field: Field {
+      if columns.has(field) {
+        result.get(field) == (upper.get(field) else lower.get(field))
+          and result.get(field) == (lower.get(field) else upper.get(field))
+      } else {
+        result.get(field) is none
+      }
+    }
+  }
+
   var joined = Values.new()
   for field in columns {
     (above, below) = (upper.get(field), lower.get(field))

@@ -64,6 +64,8 @@ pub fn Values.set(edit self, field: Field, take value: Value?) {
     @get(each) == if each == field { old value } else { (old self).get(each) }
   }
 
+  claim every cell in @cells { cell.field == field or (old @cells).has(cell) }
+
   at = @position(field)
   if @cells.get(at) is some(cell) and cell.field == field { _ = @cells.remove(at) }
   if value is some(given) { @cells.insert(at, Cell { field, value: given }) }

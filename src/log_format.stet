@@ -95,8 +95,14 @@ fn read_entries(text: Str, columns: [Field]) -> List<Entry> {
 }
 
 fn read_values(reader: csv.Reader, columns: [Field]) -> Values {
+  claim if succeeds {
+    every cell in result.cells { columns.has(cell.field) }
+  }
+
   var values = Values.new()
   for at, field in columns {
+    invariant every cell in values.cells { columns.has(cell.field) }
+
     cell = reader.row[fixed_columns.size + at]
     if cell.is_blank() { continue }
     value = Value.of(cell)

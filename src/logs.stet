@@ -1,6 +1,6 @@
 // A hole's log: its rock intervals, and the stretches that were sampled for assay.
 import ./depths { Depth, Stretch }
-import ./fields { Field, Values }
+import ./fields { Field, Value, Values }
 
 pub type Kind = rock | sample
 
@@ -148,6 +148,12 @@ pub fn CoreLog.entry_at(self, kind: Kind, depth: Depth) -> Entry? {
 // The rock type or the sample's tag at a depth, or none in a gap.
 pub spec fn CoreLog.label_at(self, kind: Kind, depth: Depth) -> Label? {
   @entry_at(kind, depth)?.label
+}
+
+// A field's value at a depth, or none in a gap.
+pub spec fn CoreLog.value_at(self, kind: Kind, depth: Depth, field: Field) -> Value? {
+  entry = try @entry_at(kind, depth)
+  entry.values.get(field)
 }
 
 // Whether a rock interval begins or ends at a depth.
