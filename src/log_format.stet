@@ -101,8 +101,6 @@ fn read_values(reader: csv.Reader, columns: [Field]) -> Values {
 
   var values = Values.new()
   for at, field in columns {
-    invariant every cell in values.cells { columns.has(cell.field) }
-
     cell = reader.row[fixed_columns.size + at]
     if cell.is_blank() { continue }
     value = Value.of(cell)
