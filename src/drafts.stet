@@ -125,6 +125,9 @@ pub fn Draft.apply(edit self, action: Edit, held: Stretch) -> Outcome {
   edited = @log.after(change)
   needed = territory.needed(@log, change, held)
   if needed != held { return :needs(needed) }
+
+  // `needed` speaks of the change's lists, and the rules of the two logs.
+  proof territory.needed_is_enough(@log, change, edited, held)
   @log = edited
   :applied
 }
@@ -262,7 +265,7 @@ pub fn Draft.merged_into(self, current: CoreLog) -> CoreLog {
     every other in @log.entries { other == mine or not other.clashes_with(mine) }
   }
 
-  prove if is_apart(self, current) {
+  prove if is_apart(self, current) or differs_in_other_values(self, current) {
     every mine in change.added {
       every other in current.entries { change.removed.has(other) or not other.clashes_with(mine) }
     }

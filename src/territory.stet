@@ -54,6 +54,16 @@ pub fn needed(log: CoreLog, change: Change, held: Stretch) -> Stretch {
   wanted
 }
 
+pub proof fn needed_is_enough(log: CoreLog, change: Change, edited: CoreLog, held: Stretch) {
+  require needed(log, change, held) == held,
+    every entry: Entry {
+      edited.entries.has(entry)
+        == (change.added.has(entry) or (log.entries.has(entry) and not change.removed.has(entry)))
+    }
+
+  claim permits(held, log, edited)
+}
+
 // Whether going from `log` to `edited` changes something inside this sample, or takes away a
 // boundary that this interval would share.
 pub spec fn is_disturbed(entry: Entry, log: CoreLog, edited: CoreLog) -> Bool {
