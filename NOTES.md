@@ -1,8 +1,7 @@
 # Notes
 
 ## Open questions
-- Is a value changed by hand "under" an unsaved edit if it's on a sample over the edited rock, or on the interval beyond a boundary that the edit removes? It's taken as another entry's value, and merges. Changing that entry's label or depths is still a conflict.
-- Is removing or renaming a column a change to everybody's depths, for rule 9? It's taken as one, so a listed line that names the column is refused when it's typed again, even if a later line cleared its value.
+- May `rename` change depths that a session holds? The ticket doesn't say, and rules 3 and 5 say no. So it needs each interval of that rock, and all of each sample over one. If somebody holds any of that, even with no edits, it's refused at once with exit code 3, and renames nothing.
 
 ## Rules that must always hold
 1. Saved intervals never overlap.
@@ -17,6 +16,8 @@
 10. No edit or save loses or changes a value, unless I describe or annotate that field of that entry, or remove the entry.
 11. Adding a field and saving never undo each other, whichever comes first.
 12. I only change a value when I hold all of its interval or sample, and every sample that overlaps it.
+13. A rename changes every saved interval of that rock, or none of them.
+14. A rename changes nothing else: every depth, sample, value and column stays as it was.
 
 ## Other rules
 - Everyone works on one machine.
@@ -46,11 +47,18 @@
 - A claim doesn't begin, widen or narrow unless its name can be written in `sessions/`, so a full disk refuses those. `quit` still gives it up.
 - A save waits at most 10 s for another save. If it's refused or the disk fails, the session keeps its edits, and it's safe to save again. A save that reported a disk error may be in the log all the same, and `revert` doesn't take it out.
 - If log.csv is changed by hand under an unsaved edit, that session can't edit or save until it's changed back, or the session reverts. That covers the entries that the edit replaces or removes, a new entry in the way of one that it adds, a new sample over rock that it changes, and a new interval against a boundary that it moves. A value is part of its entry. Removing or renaming a column in which an unsaved entry has a value counts too. Other changes are merged.
+- A value changed by hand on a sample over edited rock, or on the interval beyond a boundary that the edit removes, is another entry's value, and merges. Changing that entry's label or depths is a conflict.
+- For rule 9, removing or renaming a column is a change to everybody's depths. So a listed line that names the column is refused when it's typed again, even if a later line cleared its value.
 - A field's name is one word, with no kind of space and no control characters. Case matters, and no two columns share a name.
 - A value is any text without control characters, and is kept exactly. A cell that's empty or only white space is no value, and is saved empty. As in a label, line separators and marks that change the direction of text count as control characters.
 - A log with a bad name or value is damaged, and the message names the column. So that no value lands in the wrong column, every row needs a cell for each.
 - A save keeps every column, even an empty one, in the order that the file has then.
 - `fields` adds nothing if any name is bad, and only rewrites log.csv if a name is new. Given names, it waits at most 10 s for a save, and then exits with 3.
+- `rename` takes OLD as it's given, spaces and all. A tab in either name is a control character, and isn't turned into a space.
+- `rename` leaves unsaved intervals alone, so a session can save the old name afterward.
+- `rename` holds its depths only while it runs, and has no name in `who` or the chart. It needs depths.lock, so it exits with 2 if that's missing, or is replaced before its turn comes.
+- `rename` waits at most 10 s for a save, and then exits with 3. If that save changed which depths it needs, it starts again.
+- A rename that reported a disk error, or couldn't print its count, may be in the log all the same.
 - A session's `show` has the values and the column order that it last read.
 - A log.csv that's a named pipe is refused at once, with exit code 2. An open session refuses whatever needs the log, even `revert`, and keeps its edits. A card that's a named pipe is refused too.
 - If the log is damaged or missing, or the folder was replaced, `revert` reports that, but drops the edits all the same.
