@@ -25,6 +25,8 @@ pub fn Entry.is_like(self, other: Entry) -> Bool {
   @kind == other.kind and @stretch == other.stretch and @label == other.label
 }
 
+pub fn Entry.is_rock(self, name: Label) -> Bool { @kind is :rock and @label == name }
+
 // A log has its rock intervals from the top down, and then its samples.
 fn Entry.is_before(self, kind: Kind, depth: Depth) -> Bool {
   if @kind == kind { @stretch.bottom <= depth } else { @kind is :rock }
@@ -88,6 +90,26 @@ pub fn CoreLog.with_fields(self, names: [Field]) -> CoreLog {
   log
 }
 
+// Returns the log with another name for every interval of one rock.
+pub fn CoreLog.renamed(self, from: Label, to: Label) -> CoreLog {
+  claim result.fields == @fields and result.entries.size == @entries.size
+  claim every at, entry in @entries {
+    result.entries[at]
+      == if entry.kind is :rock and entry.label == from {
+        Entry { ..entry, label: to }
+      } else {
+        entry
+      }
+  }
+
+  // The hole isn't left with two names for the rock.
+  claim from == to or every entry in result.entries { entry.kind is :sample or entry.label != from }
+
+  entries =
+    @entries.map(entry => if entry.is_rock(from) { Entry { ..entry, label: to } } else { entry })
+  CoreLog { fields: @fields, entries }
+}
+
 // Where the entry is, or would go.
 fn CoreLog.position(self, entry: Entry) -> Size {
   claim result <= @entries.size
@@ -143,6 +165,19 @@ pub fn CoreLog.entry_at(self, kind: Kind, depth: Depth) -> Entry? {
   at = @entries.partition_point(entry => entry.is_before(kind, depth))
   entry = try @entries.get(at)
   if entry.kind == kind and entry.stretch.has(depth) { entry } else { none }
+}
+
+// Whether any of a stretch is logged as this rock.
+pub fn CoreLog.has_rock_in(self, stretch: Stretch, name: Label) -> Bool {
+  claim result == any entry in @entries { entry.is_rock(name) and entry.stretch.overlaps(stretch) }
+
+  first = @entries.partition_point(entry => entry.is_before(:rock, stretch.top))
+  for entry in @entries[first..] {
+    if entry.kind is :sample or entry.stretch.top >= stretch.bottom { break }
+    if entry.label == name { return true }
+  }
+
+  false
 }
 
 // The rock type or the sample's tag at a depth, or none in a gap.

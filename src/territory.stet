@@ -1,6 +1,6 @@
 // Which depths a session has to hold before it may make a change.
 import ./depths { Depth, Stretch, deepest }
-import ./logs { Change, CoreLog, Entry }
+import ./logs { Change, CoreLog, Entry, Label }
 
 // Whether holding these depths is enough to turn `log` into `edited`, by rules 3, 4 and 5 of
 // NOTES.md.
@@ -62,6 +62,21 @@ pub proof fn needed_is_enough(log: CoreLog, change: Change, edited: CoreLog, hel
     }
 
   claim permits(held, log, edited)
+}
+
+// The depths that renaming a rock needs, from the top down: each interval of it, and each sample
+// over one. No boundary moves, so it needs no neighbors.
+pub fn needed_to_rename(log: CoreLog, rock: Label) -> List<Stretch> {
+  log.entries
+    .filter_map(entry => if is_in_rename(entry, log, rock) { entry.stretch } else { none })
+    .sorted_by(stretch => stretch.top)
+}
+
+fn is_in_rename(entry: Entry, log: CoreLog, rock: Label) -> Bool {
+  match entry.kind {
+    :rock => entry.label == rock
+    :sample => log.has_rock_in(entry.stretch, rock)
+  }
 }
 
 // Whether going from `log` to `edited` changes something inside this sample, or takes away a

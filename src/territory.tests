@@ -52,3 +52,21 @@ test "the deepest possible interval can be removed" {
   last = rock(5, deepest, "a")
   expect needed(log_of([last]), Change { removed: [last] }, last.stretch) == stretch(4.99, deepest)
 }
+
+test "a rename needs its intervals and the samples over them, but none that only touch" {
+  log = log_of([
+    rock(0, 10, "sand"),
+    rock(10, 20, "basalt"),
+    rock(20, 30, "shale"),
+    rock(30, 40, "basalt"),
+    sample(5, 10, "basalt"),
+    sample(20, 21, "S2"),
+    sample(25, 30.01, "S3"),
+    sample(39.99, 45, "S4"),
+    sample(45, 46, "S5"),
+  ])
+
+  expect needed_to_rename(log, "basalt")
+    == [stretch(10, 20), stretch(25, 30.01), stretch(30, 40), stretch(39.99, 45)]
+  expect needed_to_rename(log, "S5") == []
+}
