@@ -23,10 +23,12 @@ pub fn DepthLock.acquire(path: Path, wanted: Stretch) -> DepthLock {
   DepthLock { path, file, held: wanted }
 }
 
+pub fn DepthLock.is_in_force(self) -> Bool { leads_to(@path, @file) }
+
 // The locks are on the open file. Once its name leads elsewhere, as after a restore from a backup,
 // they don't keep new sessions out.
-pub fn DepthLock.is_in_force(self) -> Bool {
-  io.stat(@path) is some(named) and named.is_same_file(@file.stat())
+fn leads_to(path: Path, file: io.File) -> Bool {
+  io.stat(path) is some(named) and named.is_same_file(file.stat())
 }
 
 // Gets all of `wanted` or none of it, and never waits. So two sessions can't deadlock.
@@ -56,6 +58,18 @@ pub fn DepthLock.narrow(edit self, kept: Stretch) {
   if Stretch.between(was.top, kept.top) is some(above) { unlock_bytes(@file, above) }
   if Stretch.between(kept.bottom, was.bottom) is some(below) { unlock_bytes(@file, below) }
 }
+
+// A claim on several stretches, which needn't touch. It never widens or narrows.
+pub type ScatteredLock { path: Path, file: io.File, pub readonly held: List<Stretch> }
+
+// Gets all of `wanted` or none of it, since a failure closes the file. It never waits.
+pub fn ScatteredLock.acquire(path: Path, wanted: [Stretch]) -> ScatteredLock {
+  file = io.open_to_write(path, create: false)
+  for stretch in wanted { lock_bytes(file, stretch) }
+  ScatteredLock { path, file, held: wanted }
+}
+
+pub fn ScatteredLock.is_in_force(self) -> Bool { leads_to(@path, @file) }
 
 fn lock_bytes(file: io.File, wanted: Stretch) {
   claim Disk.lock.calls.size == 1

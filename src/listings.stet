@@ -29,6 +29,10 @@ pub fn field_names(names: [Field]) -> Text {
   "{names.join("\n")}\n"
 }
 
+pub fn renamed(count: Size) -> Text {
+  "renamed {count} {if count == 1 { "interval" } else { "intervals" }}\n"
+}
+
 pub fn cards(listed: [Card]) -> Text {
   if listed.is_empty() { return "nothing is claimed\n" }
   rows = listed.map(card => card_row(card))

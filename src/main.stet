@@ -12,6 +12,7 @@ import ./holes { Hole, SaveIsBusy }
 import ./listings
 import ./logs { Label }
 import ./prompt { Ending }
+import ./renames { NothingToRename }
 import ./roster { NoSeat, Seat }
 import ./sessions { Blocked, Session }
 
@@ -37,14 +38,16 @@ claim before io.File.read_all(file, _) {
   any file_details.open_regular_file(_) returned opened { identical(opened, file) }
 }
 
-// Only a session's save, or adding fields, replaces the log. The rest is for a new hole, the locks
-// and the cards. So only a narrowing unlocks depths.
+// Only a session's save, adding fields or a rename replaces the log. The rest is for a new hole,
+// the locks and the cards. So only a narrowing unlocks depths.
 claim never uses Hole.save except [Session.save]
+claim never uses Hole.rename except [renames.rename]
 
 claim never uses files except [
   files.read,
   Hole.save,
   Hole.add_fields,
+  Hole.rename,
   Hole.set_up,
   io.open_to_write,
   depth_locks.lock_bytes,
@@ -64,6 +67,7 @@ type Command =
   | who(hole: cli.File)              // list who holds which depths
   // add an empty column for each new name, and list the log's fields
   | fields(hole: cli.File, names: List<Text>)
+  | rename(hole: cli.File, Renaming)  // give the name NEW to every saved interval whose rock is OLD
 
 data Editing {
   from: Depth,
@@ -79,8 +83,11 @@ data Charting {
   by: Text?,  // a field whose values to draw in place of the rock types
 } where to is not some(bottom) or from < bottom, "--from has to be above --to"
 
+data Renaming { from: Label, to: Label }
+
 Command is cli.Cli { session as "edit" }
 Editing is cli.Cli { from as "FROM", to as "TO", name as "--as NAME" }
+Renaming is cli.Cli { from as "OLD", to as "NEW" }
 
 Charting is cli.Cli {
   from as "--from DEPTH", to as "--to DEPTH", by as "--by FIELD"
@@ -107,6 +114,10 @@ fn run(command: Command) -> Ending {
       log = if wanted.is_empty() { hole.read_log() } else { hole.add_fields(wanted) }
       io.write_stdout(listings.field_names(log.fields))
     }
+    :rename(folder, Renaming { from, to }) => {
+      count = renames.rename(Hole { folder: folder.path() }, from, to)
+      io.write_stdout(listings.renamed(count))
+    }
   }
 
   :done
@@ -132,10 +143,11 @@ fn login_name() -> Label? { Label.of("{try Env.get("USER")}") }
 pub fn main() -> u8 {
   command = cli.read<Command>("corelog") catch e { return cli.report(e) }
   ending = run(command) catch e {
-    prompt.report(
-      if e is Blocked(_) | NoSeat(_) | SaveIsBusy(_) { :busy } else { :file_trouble },
-      "{e}",
-    )
+    match e {
+      Blocked(_) | NoSeat(_) | SaveIsBusy(_) => prompt.report(:busy, "{e}")
+      NothingToRename(_) => prompt.report(:refused, "{e}")
+      else => prompt.report(:file_trouble, "{e}")
+    }
   }
 
   ending.exit_code

@@ -93,7 +93,7 @@ pub Blocked is Shown {
   }
 }
 
-fn blocked(hole: Hole, wanted: Stretch, own_card: Card?) -> Blocked {
+pub fn blocked(hole: Hole, wanted: Stretch, own_card: Card?) -> Blocked {
   // The refusal stands whether or not it can name anybody.
   cards = roster.active(hole) catch _ { [] }
   Blocked { wanted, holders: cards.filter(card => card != own_card and card.held.overlaps(wanted)) }

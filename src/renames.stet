@@ -1,0 +1,41 @@
+// Renames a rock all through a hole. That's an edit of many stretches at once, so it holds their
+// depths as a session would, and keeps to the same rules.
+import ./depth_locks { ScatteredLock, Taken }
+import ./holes { Hole, NeedsOtherDepths }
+import ./logs { Label }
+import ./requests
+import ./sessions
+import ./territory
+
+pub type NothingToRename = no_such_rock(Label) | same_name(Label)
+
+pub NothingToRename is Shown {
+  fn text(self) -> Text {
+    match self {
+      :no_such_rock(rock) => "no saved interval has the rock {rock}"
+      :same_name(rock) => "the new name is the same as the old one, {rock}"
+    }
+  }
+}
+
+// Returns how many intervals were renamed.
+pub fn rename(hole: Hole, from: Label, typed: Label) -> Size {
+  to = Label.of(requests.single_spaced(typed)) else panic("spacing leaves a label's words alone")
+  var needed = territory.needed_to_rename(hole.read_log(), from)
+  if to == from { fail NothingToRename.same_name(from) }
+
+  // It only goes around again if somebody has changed the log meanwhile.
+  loop {
+    if needed.is_empty() { fail NothingToRename.no_such_rock(from) }
+    lock = ScatteredLock.acquire(hole.lock_file(), needed) catch Taken(taken) {
+      fail sessions.blocked(hole, taken.wanted, none)
+    }
+
+    count = hole.rename(from, to, lock) catch NeedsOtherDepths(other) {
+      needed = other.needed
+      continue
+    }
+
+    return count
+  }
+}
