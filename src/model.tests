@@ -9,6 +9,7 @@ import ./edits { Edit }
 import ./fields { Field, Value }
 import ./holes { Hole }
 import ./logs { Entry, Kind, Label }
+import ./renames
 import ./requests
 import ./sessions { Session }
 
@@ -181,6 +182,28 @@ fn Model.revert(edit self, who: Int) {
   for at in @cells_of(who) { @live[at] = @saved[at] }
 }
 
+// Returns how many intervals were renamed, or none if it should be refused.
+fn Model.rename(edit self, from: Label, to: Label) -> Int? {
+  found = runs(@saved).filter(((kind, run)) => kind is :rock and run.label == from)
+  if found.is_empty() or from == to { return none }
+  for (_, run) in found {
+    for at in run.top..run.bottom {
+      around = @saved[at].sample else run
+      if @owners[at] is not none
+          or @owners[around.top..around.bottom].any(owner => owner is not none) {
+        return none
+      }
+    }
+  }
+
+  for (_, run) in found {
+    paint(edit @saved, :rock, run, Run { ..run, label: to })
+    paint(edit @live, :rock, run, Run { ..run, label: to })
+  }
+
+  found.size
+}
+
 fn runs(cells: [Cell]) -> List<(Kind, Run)> {
   var found = List<(Kind, Run)>()
   for kind in Kind.all {
@@ -204,7 +227,7 @@ fn run_of(stretch: Stretch, label: Label) -> Run {
 fn any_edit(edit rng: random.Rng, held: Stretch) -> Edit {
   at = centimeters(inside(edit rng, held))
   stretch = short_stretch(edit rng, at.units)
-  label: Label = if rng.below(2) == 0 { "sand" } else { "shale" }
+  label = any_label(edit rng)
   match rng.below(16) {
     0..=2 => :add(Entry { kind: :rock, stretch, label })
     3 => :add(Entry { kind: :sample, stretch, label })
@@ -220,6 +243,10 @@ fn any_edit(edit rng: random.Rng, held: Stretch) -> Edit {
     }
     else => :move(at, centimeters((at.units + rng.below(5) - 2).clamp(0, length)))
   }
+}
+
+fn any_label(edit rng: random.Rng) -> Label {
+  if rng.below(2) == 0 { "sand" } else { "shale" }
 }
 
 fn line_for(action: Edit) -> Text {
@@ -301,6 +328,12 @@ test "sessions agree with a model that has a cell for each centimeter" (seed: u6
     if model.field_count < field_names.size and rng.below(30) == 0 {
       _ = hole.add_fields([field_names[model.field_count]])
       model.field_count += 1
+    }
+
+    if rng.below(10) == 0 {
+      (from, to) = (any_label(edit rng), any_label(edit rng))
+      count: Int? = renames.rename(hole, from, to) catch _ { none }
+      expect count == model.rename(from, to)
     }
 
     log = hole.read_log()

@@ -1,5 +1,9 @@
 // Renaming a rock, with the real main on a simulated machine.
-import server/scenarios { CommandResult, read_file, remove_file, run_command, write_file }
+import sim
+import server/scenarios {
+  CommandResult, check_all_or_nothing, check_concurrent, read_file, remove_file, run_command,
+  start_command, write_file,
+}
 import ./scenes { ask, first_log, saved, start_session, with_hole }
 
 // Expects a refusal that says `message`, prints nothing and leaves the log alone.
@@ -156,5 +160,122 @@ test "sessions between and beside the renamed intervals go on, and undo nothing"
       "rock 50.00 60.00 basalt",
       "sample 28.00 42.00 S1",
     ]
+  })
+}
+
+test "a rename and any other change at once act as if one ran after the other" with scenarios {
+  set_time_limit(120s)
+  rename = ("rename h basalt dolerite", "")
+  other = each(
+    ("edit h 10 20", "relabel 15 basalt\nsave\n"),
+    ("edit h 0 10", "move 10 12\nsave\n"),
+    ("edit h 40 50", "relabel 45 gneiss\nsave\n"),
+    ("fields h note", ""),
+    ("rename h shale basalt", ""),
+    ("rename h basalt gabbro", ""),
+  )
+
+  (first, second) = each((rename, other), (other, rename))
+  with_hole(() => {
+    write_file("h/log.csv", sampled_log)
+    check_concurrent(
+      first.0,
+      second.0,
+      reads: ["show h", "fields h"],
+      busy: ["that needs", "stuck"],
+      first_input: first.1,
+      second_input: second.1,
+    )
+  })
+}
+
+test "a rename is all or nothing, whatever fails" with scenarios {
+  with_hole(() => {
+    write_file("h/log.csv", sampled_log)
+    check_all_or_nothing("rename h basalt dolerite", reads: ["show h"])
+  })
+}
+
+// Wherever the rename has got to, bob may take its depths, or save something that it then needs.
+test "a rename never changes rock under a session that began while it ran" with scenarios {
+  with_hole(() => {
+    (depths, lines) = each(
+      ("25 30", "split 26"),
+      ("30 40", "add 30 40 basalt\nsave\nsplit 35"),
+      ("25 35", "sample 29 35 S1\nsave\nnarrow 30 35"),
+    )
+
+    operation = each(1..=50)
+    (renamed, seen) = sim.pause_at_file_operation(
+      operation,
+      1h,
+      () => run_command("rename h basalt dolerite"),
+      _ => {
+        bob = start_command("edit h {depths}")
+        bob.type_text("{lines}\n")
+        scenarios.wait(11s)
+        (bob, bob.exit_code(), read_file("h/log.csv"))
+      },
+    )
+
+    if seen is some((bob, none, found)) {
+      expect read_file("h/log.csv") == found and ask(bob, "save") == "saved"
+      expect renamed.exit_code == if found?.contains("dolerite") == true { 0 } else { 3 }
+    } else {
+      expect renamed.exit_code == 0 and saved()[2] == "rock 20.00 30.00 dolerite"
+    }
+
+    if operation == 50 { expect seen is none }  // So no operation was left out.
+  })
+}
+
+test "nor under one in a lock file that was replaced before its turn" with scenarios {
+  with_hole(() => {
+    // Ann's save is stopped during its turn, or else the rename has no wait.
+    (_, seen) = sim.pause_at_file_operation(
+      each(1..=80),
+      1h,
+      () => run_command("edit h 0 10", input: "split 4\nsave\n"),
+      _ => {
+        rename = start_command("rename h basalt dolerite")
+        scenarios.wait(1s)
+        if rename.exit_code() is not none { return none }
+        remove_file("h/depths.lock")
+        expect run_command("init h").exit_code == 0
+        some((rename, start_session("20 30")))
+      },
+    )
+
+    if seen is some(some((rename, bob))) {
+      expect rename.wait_for_exit(10s) is not none and rename.exit_code() == 2
+      expect rename.stderr().contains("h/depths.lock") and rename.stdout() == ""
+      expect ask(bob, "revert\nshow") == "rock  20.00  30.00  basalt"
+    }
+  })
+}
+
+test "a rename waits its turn behind a stopped save, but not for long" with scenarios {
+  with_hole(() => {
+    operation = each(1..=80)
+    (ann, renamed) = sim.pause_at_file_operation(
+      operation,
+      1h,
+      () => run_command("edit h 0 10", input: "split 4\nsave\n"),
+      _ => {
+        began = Clock.monotonic()
+        result = run_command("rename h basalt dolerite")
+        expect Clock.monotonic() - began < 11s
+        result
+      },
+    )
+
+    expect ann.exit_code == 0 and saved().size == 5
+    if renamed is some(result) {
+      is_refused = result.exit_code == 3 and result.stderr.contains("another save has been stuck")
+      expect if is_refused { result.stdout == "" } else { result.exit_code == 0 }
+      expect saved()[3].ends_with(if is_refused { "basalt" } else { "dolerite" })
+    }
+
+    if operation == 80 { expect renamed is none }  // So no operation was left out.
   })
 }
