@@ -57,6 +57,7 @@
 - `rename` takes OLD as it's given, spaces and all. A tab in either name is a control character, and isn't turned into a space.
 - `rename` leaves unsaved intervals alone, so a session can save the old name afterward.
 - `rename` holds its depths only while it runs, and has no name in `who` or the chart. It needs depths.lock, so it exits with 2 if that's missing, or is replaced before its turn comes.
+- If `rename` needs more than 1,000 intervals and samples, it also holds the free depths between them, since so many separate locks are slow. Depths between them that somebody holds still don't refuse it.
 - `rename` waits at most 10 s for a save, and then exits with 3. If that save changed which depths it needs, it starts again.
 - A rename that reported a disk error, or couldn't print its count, may be in the log all the same.
 - A session's `show` has the values and the column order that it last read.

@@ -62,14 +62,42 @@ pub fn DepthLock.narrow(edit self, kept: Stretch) {
 // A claim on several stretches, which needn't touch. It never widens or narrows.
 pub type ScatteredLock { path: Path, file: io.File, pub readonly held: List<Stretch> }
 
+// The kernel searches all of a file's locks for each new one. A thousand take 10 ms, but 60,000
+// take minutes.
+const many_locks = 1000
+
 // Gets all of `wanted` or none of it, since a failure closes the file. It never waits.
 pub fn ScatteredLock.acquire(path: Path, wanted: [Stretch]) -> ScatteredLock {
   file = io.open_to_write(path, create: false)
-  for stretch in wanted { lock_bytes(file, stretch) }
+  ranges = if wanted.size > many_locks { bridged(file, wanted) } else { copy wanted }
+  for range in ranges { lock_bytes(file, range) }
   ScatteredLock { path, file, held: wanted }
 }
 
 pub fn ScatteredLock.is_in_force(self) -> Bool { leads_to(@path, @file) }
+
+// Joins each stretch to the one before, along with the depths between, wherever all of that is
+// free.
+fn bridged(file: io.File, wanted: [Stretch]) -> List<Stretch> {
+  var ranges = List<Stretch>()
+  for stretch in wanted {
+    if ranges.last() is some(last) and not is_taken(file, last.widened(stretch)) {
+      ranges[ranges.size - 1] = last.widened(stretch)
+    } else {
+      ranges.push(stretch)
+    }
+  }
+
+  ranges
+}
+
+fn is_taken(file: io.File, stretch: Stretch) -> Bool {
+  match Disk.is_locked(file.handle, stretch.top.units, stretch.centimeters()) {
+    :locked => true
+    :unlocked => false
+    :failed(reason) => fail file.error(reason)
+  }
+}
 
 fn lock_bytes(file: io.File, wanted: Stretch) {
   claim Disk.lock.calls.size == 1

@@ -1,5 +1,5 @@
 import system { FakeDisk }
-import ./depths { Depth, deepest }
+import ./depths { Depth, Meters, deepest }
 import ./examples { stretch }
 
 fn disk_with_lock_file() -> FakeDisk {
@@ -52,4 +52,27 @@ test "a narrowing that fails counts on no depth that may have been freed" {
 test "a disk without locks is an error, and not a claim" {
   Disk.lock.answer_next(:failed(:unsupported))
   expect hold(0, 10) fails io.Error { reason: :unsupported, .. }
+}
+
+// The first meter of every two.
+fn stripes(count: Size) -> List<Stretch> {
+  List.filled_by(count, at => stretch(Meters.units(200 * at), Meters.units(200 * at + 100)))
+}
+
+test "a scattered lock has just its own stretches, unless there are very many" {
+  count = each(many_locks, many_locks + 1)
+  _ann = hold(5, 6)
+  _rename = ScatteredLock.acquire("locks", stripes(count))
+  expect Disk.lock.calls.size == 1 + if count == many_locks { count } else { 2 }
+  expect stripes(count).all(stripe => not is_free(stripe.top, stripe.top + 0.01))
+  expect is_free(7, 8) == (count == many_locks) and is_free(2001, deepest)
+}
+
+test "a scattered lock that's refused takes nothing, and says which stretch was held" {
+  _ann = hold(5, 6.01)
+  expect ScatteredLock.acquire("locks", stripes(each(5, many_locks + 1))) fails Taken {
+    wanted: Stretch { top: 6, bottom: 7 },
+  }
+
+  expect is_free(0, 5) and is_free(6.01, deepest)
 }

@@ -11,11 +11,12 @@ UNSAVED = "split 4\nsample 1 2 S1\n"
 
 # For each file, the commands and the session's lines that are refused while it's a pipe.
 REFUSED = {
-    "log.csv": (["init", "edit", "show", "chart", "fields"], EDITS + ["widen 0 30", "chart", "save", "revert"]),
+    "log.csv": (["init", "edit", "show", "chart", "fields", "rename"], EDITS + ["widen 0 30", "chart", "save", "revert"]),
     "sessions/0": (["chart", "who"], ["widen 0 30", "chart", "who"]),
-    "depths.lock": (["init", "edit"], EDITS + ["widen 0 30", "save"]),
+    "depths.lock": (["init", "edit", "rename"], EDITS + ["widen 0 30", "save"]),
 }
 COMMANDS = [["init"], ["edit", "40", "50"], ["show"], ["chart"], ["who"], ["fields"], ["fields", "Au"]]
+COMMANDS += [["rename", "granite", "gneiss"]]
 LINES = EDITS + ["widen 0 30", "show", "chart", "who", "unsaved", "help", "save", "revert"]
 
 
@@ -27,7 +28,7 @@ def run(command, hole, *depths, script=""):
 
 def session_with_pipe(hole, file):
     run("init", hole)
-    run("edit", hole, "0", "10", script="add 0 10 sand\nsave\n")
+    run("edit", hole, "0", "70", script="add 0 10 sand\nadd 60 70 granite\nsave\n")
     session = subprocess.Popen(
         [PROGRAM, "edit", hole, "0", "21", "--keep-going"],
         stdin=subprocess.PIPE, stdout=subprocess.PIPE, stderr=subprocess.PIPE, text=True,

@@ -1,6 +1,7 @@
 #!/bin/sh
 # Runs the built program, $PROGRAM, on the hole of deep_hole.sh, with three descriptions for each
-# interval and fifty assays for each sample. Sessions save while other processes add fields.
+# interval and fifty assays for each sample. Sessions save while other processes add fields,
+# and then a rock is renamed.
 set -eu
 
 mkdir wide
@@ -31,3 +32,7 @@ tail -n +2 wide/log.csv | cmp - wanted
 
 test "$("$PROGRAM" show wide | wc -l)" -eq $((120000 * 4 + 12000 * 51 - 2))
 test "$("$PROGRAM" chart wide --by colour | grep -c pink)" -eq 2
+
+sed 's/,rock3,/,dolerite,/' wide/log.csv > wanted
+test "$("$PROGRAM" rename wide rock3 dolerite)" = "renamed 17143 intervals"
+cmp wide/log.csv wanted
