@@ -68,6 +68,16 @@ const many_locks = 1000
 
 // Gets all of `wanted` or none of it, since a failure closes the file. It never waits.
 pub fn ScatteredLock.acquire(path: Path, wanted: [Stretch]) -> ScatteredLock {
+  claim before io.open_to_write(opened, create, _) { opened == path and not create }
+  claim if succeeds { result.held == wanted and result.path == path }
+  claim if succeeds {
+    every stretch in wanted {
+      any lock_bytes(file, range) returned _ {
+        identical(file, result.file) and range.covers(stretch)
+      }
+    }
+  }
+
   file = io.open_to_write(path, create: false)
   ranges = if wanted.size > many_locks { bridged(file, wanted) } else { copy wanted }
   for range in ranges { lock_bytes(file, range) }
@@ -79,6 +89,10 @@ pub fn ScatteredLock.is_in_force(self) -> Bool { leads_to(@path, @file) }
 // Joins each stretch to the one before, along with the depths between, wherever all of that is
 // free.
 fn bridged(file: io.File, wanted: [Stretch]) -> List<Stretch> {
+  claim if succeeds {
+    every stretch in wanted { result.any(range => range.covers(stretch)) }
+  }
+
   var ranges = List<Stretch>()
   for stretch in wanted {
     if ranges.last() is some(last) and not is_taken(file, last.widened(stretch)) {

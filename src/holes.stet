@@ -139,8 +139,34 @@ pub data NeedsOtherDepths { needed: List<Stretch> }
 // Renames a rock in the log as it is now, if `lock` has the depths for that, and returns how many
 // intervals it changed. It takes its turn with the saves, and replaces the file in one step.
 pub fn Hole.rename(self, from: Label, to: Label, lock: ScatteredLock) -> Size {
+  claim never uses files except [io.update, ScatteredLock.is_in_force]
+  claim io.update.calls.size == 1
+  claim before io.update(path, _, wait, _) { path == @log_file() and wait <= 10s }
+  claim if succeeds { io.update returned _ }
+  claim if succeeds {
+    last log_format.decode returned found
+      and result == found.entries.count(entry => entry.kind is :rock and entry.label == from)
+  }
+
   var count: Size = 0
   io.update(@log_file(), wait: save_patience, saved => {
+    // What's written is the very log that it replaces, with that rock renamed.
+    claim if succeeds {
+      saved is some(found)
+        and result == log_format.encode(log_format.decode(found).renamed(from, to))
+    }
+
+    // Nobody else holds anything that it changes, or any of a sample over that.
+    claim if succeeds {
+      last ScatteredLock.is_in_force returned true
+        and saved is some(found)
+        and territory.permits_in_place(
+          lock.held,
+          log_format.decode(found),
+          log_format.decode(found).renamed(from, to),
+        )
+    }
+
     bytes = saved else fail io.error(@log_file(), :missing)
     log = log_format.decode(bytes)
     if not lock.is_in_force() { fail io.error(@lock_file(), :changed) }

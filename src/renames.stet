@@ -20,6 +20,18 @@ pub NothingToRename is Shown {
 
 // Returns how many intervals were renamed.
 pub fn rename(hole: Hole, from: Label, typed: Label) -> Size {
+  // The log is only replaced under a lock in this hole's lock file, and by just these names.
+  claim before ScatteredLock.acquire(path, _) { path == hole.lock_file() }
+  claim before Hole.rename(target, was, now, lock) {
+    target == hole
+      and was == from
+      and now == requests.single_spaced(typed)
+      and now != was
+      and any ScatteredLock.acquire returned acquired { identical(acquired, lock) }
+  }
+
+  claim if succeeds { last Hole.rename returned count and result == count }
+
   to = Label.of(requests.single_spaced(typed)) else panic("spacing leaves a label's words alone")
   var needed = territory.needed_to_rename(hole.read_log(), from)
   if to == from { fail NothingToRename.same_name(from) }

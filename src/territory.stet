@@ -16,6 +16,22 @@ pub spec fn permits(held: Stretch, log: CoreLog, edited: CoreLog) -> Bool {
     })
 }
 
+// Whether holding these stretches is enough to turn `log` into `edited`, by the same rules, with no
+// boundary moved.
+pub spec fn permits_in_place(held: [Stretch], log: CoreLog, edited: CoreLog) -> Bool {
+  edited.entries.size == log.entries.size and every at, entry in log.entries {
+    if edited.entries[at] != entry {
+      edited.entries[at].stretch == entry.stretch
+        and held.has(entry.stretch)
+        and every sample in log.entries {
+          if sample.kind is :sample and sample.stretch.overlaps(entry.stretch) {
+            held.has(sample.stretch)
+          }
+        }
+    }
+  }
+}
+
 // Whether the centimeters on both sides of a depth are held, where there are any.
 pub spec fn surrounds(held: Stretch, depth: Depth) -> Bool {
   (held.top < depth or held.top == 0)
@@ -67,6 +83,18 @@ pub proof fn needed_is_enough(log: CoreLog, change: Change, edited: CoreLog, hel
 // The depths that renaming a rock needs, from the top down: each interval of it, and each sample
 // over one. No boundary moves, so it needs no neighbors.
 pub fn needed_to_rename(log: CoreLog, rock: Label) -> List<Stretch> {
+  claim every entry in log.entries {
+    if entry.kind is :rock and entry.label == rock {
+      result.has(entry.stretch) and every sample in log.entries {
+        if sample.kind is :sample and sample.stretch.overlaps(entry.stretch) {
+          result.has(sample.stretch)
+        }
+      }
+    }
+  }
+
+  claim result.is_empty() == not log.entries.any(entry => entry.is_rock(rock))
+
   log.entries
     .filter_map(entry => if is_in_rename(entry, log, rock) { entry.stretch } else { none })
     .sorted_by(stretch => stretch.top)
