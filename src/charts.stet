@@ -55,7 +55,7 @@ pub fn draw(
 }
 
 fn drawn_rock(log: CoreLog, depth: Depth, by: Field?) -> Entry? {
-  var rock = try log.entry_at(:rock, depth)
+  var rock: Entry = try log.entry_at(:rock, depth)
   if by is some(field) { rock.label = rock.values.get(field) else "(none)" }
   rock
 }

@@ -201,11 +201,23 @@ fn find(log: CoreLog, kind: Kind, at: Depth) -> Entry {
 }
 
 fn rock_ending_at(log: CoreLog, at: Depth) -> Entry? {
-  log.entries.first_where(entry => entry.kind is :rock and entry.stretch.bottom == at)
+  claim if result is some(entry) { log.entries.has(entry) }
+  claim every entry in log.entries {
+    (result == entry) == (entry.kind is :rock and entry.stretch.bottom == at)
+  }
+
+  above = try log.entry_at(:rock, try Depth.of(at - 0.01))
+  if above.stretch.bottom == at { above } else { none }
 }
 
 fn rock_starting_at(log: CoreLog, at: Depth) -> Entry? {
-  log.entries.first_where(entry => entry.kind is :rock and entry.stretch.top == at)
+  claim if result is some(entry) { log.entries.has(entry) }
+  claim every entry in log.entries {
+    (result == entry) == (entry.kind is :rock and entry.stretch.top == at)
+  }
+
+  below = try log.entry_at(:rock, at)
+  if below.stretch.top == at { below } else { none }
 }
 
 fn split(log: CoreLog, at: Depth) -> Change {

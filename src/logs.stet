@@ -156,7 +156,7 @@ pub fn CoreLog.remove(edit self, entry: Entry) {
   if @has(entry) { _ = @entries.remove(@position(entry)) }
 }
 
-pub fn CoreLog.entry_at(self, kind: Kind, depth: Depth) -> Entry? {
+pub fn CoreLog.entry_at(self, kind: Kind, depth: Depth) -> read Entry? {
   claim if result is some(entry) { @entries.has(entry) }
   claim every entry in @entries {
     (result == entry) == (entry.kind == kind and entry.stretch.has(depth))

@@ -1,6 +1,6 @@
 // Which depths a session has to hold before it may make a change.
 import ./depths { Depth, Stretch, deepest }
-import ./logs { Change, CoreLog, Entry, Label }
+import ./logs { Change, CoreLog, Entry, Kind, Label }
 
 // Whether holding these depths is enough to turn `log` into `edited`, by rules 3, 4 and 5 of
 // NOTES.md.
@@ -63,11 +63,34 @@ pub fn needed(log: CoreLog, change: Change, held: Stretch) -> Stretch {
   var wanted = held
   for entry in change.removed { wanted = wanted.widened(with_far_sides(entry, change)) }
   for entry in change.added { wanted = wanted.widened(entry.stretch) }
-  for entry in log.entries {
-    if is_affected(entry, change) { wanted = wanted.widened(entry.stretch) }
+
+  // Each entry that's affected overlaps that, so it's either inside or lies across an end.
+  prove every entry in log.entries {
+    if is_affected(entry, change) { entry.stretch.overlaps(wanted) }
   }
 
-  wanted
+  with_affected_ends(wanted, :rock, log, change)
+    .widened(with_affected_ends(wanted, :sample, log, change))
+}
+
+fn with_affected_ends(stretch: Stretch, kind: Kind, log: CoreLog, change: Change) -> Stretch {
+  claim result.covers(stretch)
+  claim every entry in log.entries {
+    if entry.kind == kind and entry.stretch.overlaps(stretch) and is_affected(entry, change) {
+      result.covers(entry.stretch)
+    }
+  }
+
+  var top = stretch.top, bottom = stretch.bottom
+  if log.entry_at(kind, top) is some(upper) and is_affected(upper, change) {
+    top = upper.stretch.top
+  }
+
+  if log.entry_at(kind, bottom) is some(lower) and is_affected(lower, change) {
+    bottom = lower.stretch.bottom
+  }
+
+  Stretch { top, bottom }
 }
 
 pub proof fn needed_is_enough(log: CoreLog, change: Change, edited: CoreLog, held: Stretch) {
