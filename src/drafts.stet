@@ -6,18 +6,24 @@ import ./logs { Change, CoreLog, Entry, Kind }
 import ./territory
 
 // `base` is the log as it was last read, and `log` is that with the unsaved edits.
-pub type Draft { pub readonly base: CoreLog, pub readonly log: CoreLog }
+pub type Draft {
+  pub readonly base: CoreLog,
+  pub readonly log: CoreLog,
+  edited: Set<Entry> = Set(),  // what's in just one of them, so that no edit has to compare the two
+}
+  claim every entry: Entry {
+    @edited.has(entry) == (@log.entries.has(entry) != @base.entries.has(entry))
+  }
+
   // Fields are added straight to the file, so they're never among the unsaved edits.
   claim @log.fields == @base.fields
 
 pub fn Draft.of(take saved: CoreLog) -> Draft { Draft { base: copy saved, log: saved } }
 
 pub fn Draft.has_edits(self) -> Bool {
-  claim every entry: Entry {
-    if @has_edited(entry) { result }
-  }
+  claim result == any entry: Entry { @has_edited(entry) }
 
-  @log != @base
+  not @edited.is_empty()
 }
 
 pub spec fn Draft.has_edited(self, entry: Entry) -> Bool {
@@ -54,18 +60,31 @@ spec fn has_contact(log: CoreLog, depth: Depth) -> Bool {
     and (any entry in log.entries { entry.kind is :rock and entry.stretch.top == depth })
 }
 
-pub type Outcome = applied | needs(Stretch)
+// Returns `held`, widened to take in all that the edit needs. It fails if the edit makes no sense.
+pub fn Draft.needed_for(self, action: Edit, held: Stretch) -> Stretch {
+  claim if succeeds { result.covers(held) }
+  claim if succeeds and result == held { @is_ready_for(action, held) }
 
-// Makes the edit if `held` is enough for it, and otherwise says how wide the claim has to be.
-pub fn Draft.apply(edit self, action: Edit, held: Stretch) -> Outcome {
+  change = action.change_to(@log)
+  @log.require_room(change)
+  territory.needed(@log, change, held)
+}
+
+pub spec fn Draft.is_ready_for(self, action: Edit, held: Stretch) -> Bool {
+  opaque
+
+  action.change_to(@log) returns change
+    and change.fits(@log)
+    and territory.needed(@log, change, held) == held
+}
+
+pub fn Draft.apply(edit self, action: Edit, held: Stretch) {
+  proved require @is_ready_for(action, held)
+
+  claim succeeds
   claim @base == old @base
-  claim if succeeds and result is :applied { action.turns(old @log, @log) }
-  claim if succeeds and result is :applied {
-    action.turns_values(old @log, @log) and action.loses_no_value(old @log, @log)
-  }
-
-  claim if fails or result is :needs(_) { @log == old @log }
-  claim if succeeds and result is :needs(wider) { wider.covers(held) and wider != held }
+  claim action.turns(old @log, @log)
+  claim action.turns_values(old @log, @log) and action.loses_no_value(old @log, @log)
 
   claim territory.permits(held, old @log, @log)
   claim if (old self).stays_within(held) { @stays_within(held) } by {
@@ -122,14 +141,35 @@ pub fn Draft.apply(edit self, action: Edit, held: Stretch) -> Outcome {
   }
 
   change = action.change_to(@log)
-  edited = @log.after(change)
-  needed = territory.needed(@log, change, held)
-  if needed != held { return :needs(needed) }
+  @make(change)
 
   // `needed` speaks of the change's lists, and the rules of the two logs.
-  proof territory.needed_is_enough(@log, change, edited, held)
-  @log = edited
-  :applied
+  proof territory.needed_is_enough(old @log, change, @log, held)
+}
+
+fn Draft.make(edit self, change: Change) {
+  proved require change.fits(@log)
+
+  claim succeeds and change.turns(old @log, @log) and @base == old @base
+
+  @log.make(change)
+  changed = change.removed + change.added
+  for at, entry in changed {
+    invariant every each: Entry {
+      @edited.has(each)
+        == if changed[..at].has(each) {
+          @log.entries.has(each) != @base.entries.has(each)
+        } else {
+          (old @edited).has(each)
+        }
+    }
+
+    if @log.has(entry) == @base.has(entry) {
+      @edited.swap_remove(entry)
+    } else {
+      @edited.add(entry)
+    }
+  }
 }
 
 // The locks rule this out, unless the log was changed by something that ignores them.
@@ -326,4 +366,5 @@ pub fn Draft.catch_up(edit self, current: CoreLog) {
   if current == @base { return }
   @log = @merged_into(current)
   @base = current
+  @edited.retain(entry => @log.has(entry) != @base.has(entry))
 }

@@ -5,17 +5,22 @@ const shale = rock(10, 20, "shale")
 
 fn first_log() -> CoreLog { log_of([sand, shale]) }
 
+fn Draft.apply_within(edit self, action: Edit, held: Stretch) {
+  expect @needed_for(action, held) == held
+  @apply(action, held)
+}
+
 fn draft_with(action: Edit, held: Stretch) -> Draft {
   var draft = Draft.of(first_log())
-  expect draft.apply(action, held) == :applied
+  draft.apply_within(action, held)
   draft
 }
 
 test "an edit waits until the claim is wide enough" {
   var draft = Draft.of(first_log())
-  expect draft.apply(:move(10, 12), stretch(0, 10)) == :needs(stretch(0, 20))
+  expect draft.needed_for(:move(10, 12), stretch(0, 10)) == stretch(0, 20)
   expect not draft.has_edits()
-  expect draft.apply(:move(10, 12), stretch(0, 20)) == :applied
+  draft.apply_within(:move(10, 12), stretch(0, 20))
   expect draft.has_edits()
 }
 
@@ -77,7 +82,7 @@ test "a boundary isn't moved once an interval has appeared on its other side" {
 test "a merge has the saved log's columns, in its order" {
   red_sand = described(sand, [("colour", "red")])
   var ann = Draft.of(log_of([red_sand], ["colour", "note", "unused"]))
-  expect ann.apply(:relabel(5, "grit"), stretch(0, 10)) == :applied
+  ann.apply_within(:relabel(5, "grit"), stretch(0, 10))
   expect ann.merged_into(log_of([red_sand], ["Au", "note", "colour"]))
     == log_of([Entry { ..red_sand, label: "grit" }], ["Au", "note", "colour"])
 }
@@ -85,6 +90,6 @@ test "a merge has the saved log's columns, in its order" {
 test "an unsaved value isn't dropped with its column" {
   red_sand = described(sand, [("colour", "red")])
   var ann = Draft.of(log_of([], ["colour"]))
-  expect ann.apply(:add(red_sand), stretch(0, 10)) == :applied
+  ann.apply_within(:add(red_sand), stretch(0, 10))
   expect ann.merged_into(log_of([], ["color"])) fails Conflict { column: some("colour"), .. }
 }

@@ -161,14 +161,23 @@ pub spec fn Edit.loses_no_value(self, log: CoreLog, edited: CoreLog) -> Bool {
   }
 }
 
-// Works out what the edit would remove and add. `CoreLog.after` checks that the additions fit.
+// Works out what the edit would remove and add. The log checks that the additions fit.
 pub fn Edit.change_to(self, log: CoreLog) -> Change {
-  claim if succeeds and log.after(result) returns edited { @turns(log, edited) } by { cases self }
-  claim if succeeds and log.after(result) returns edited { @turns_values(log, edited) } by {
+  claim every edited: CoreLog {
+    if succeeds and result.turns(log, edited) { @turns(log, edited) }
+  } by {
     cases self
   }
 
-  claim if succeeds and log.after(result) returns edited { @loses_no_value(log, edited) } by {
+  claim every edited: CoreLog {
+    if succeeds and result.turns(log, edited) { @turns_values(log, edited) }
+  } by {
+    cases self
+  }
+
+  claim every edited: CoreLog {
+    if succeeds and result.turns(log, edited) { @loses_no_value(log, edited) }
+  } by {
     cases self
   }
 

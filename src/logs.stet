@@ -156,6 +156,19 @@ pub fn CoreLog.remove(edit self, entry: Entry) {
   if @has(entry) { _ = @entries.remove(@position(entry)) }
 }
 
+fn CoreLog.exchange(edit self, was: Entry, now: Entry) {
+  proved require @entries.has(was),
+    now.kind == was.kind,
+    now.stretch == was.stretch,
+    now.fits_columns(@fields)
+
+  claim every each: Entry {
+    @entries.has(each) == (each == now or ((old @entries).has(each) and each != was))
+  }
+
+  @entries[@position(was)] = now
+}
+
 pub fn CoreLog.entry_at(self, kind: Kind, depth: Depth) -> read Entry? {
   claim if result is some(entry) { @entries.has(entry) }
   claim every entry in @entries {
@@ -226,42 +239,87 @@ pub spec fn Change.fits(self, log: CoreLog) -> Bool {
   }
 }
 
-pub fn CoreLog.after(self, change: Change) -> CoreLog {
-  claim if change.fits(self) { succeeds }
-  claim if succeeds { result.fields == @fields }
-  claim if succeeds {
-    every entry in change.added { change.removed.has(entry) or not @entries.has(entry) }
-  }
+// Whether `edited` is `log` with this change made.
+pub spec fn Change.turns(self, log: CoreLog, edited: CoreLog) -> Bool {
+  edited.fields == log.fields
+    and (every entry in @added { @removed.has(entry) or not log.entries.has(entry) })
+    and every entry: Entry {
+      edited.entries.has(entry)
+        == (@added.has(entry) or (log.entries.has(entry) and not @removed.has(entry)))
+    }
+}
 
-  claim if succeeds {
-    every entry: Entry {
-      result.entries.has(entry)
-        == (change.added.has(entry) or (@entries.has(entry) and not change.removed.has(entry)))
+fn CoreLog.require_columns(self, entry: Entry) {
+  claim succeeds == entry.fits_columns(@fields)
+
+  if entry.values.cells.first_where(cell => not @fields.has(cell.field)) is some(cell) {
+    fail NoColumn { entry, field: cell.field }
+  }
+}
+
+// Refuses an edit's change that doesn't fit, before any of it is made.
+pub fn CoreLog.require_room(self, change: Change) {
+  claim succeeds == change.fits(self)
+
+  for at, entry in change.added {
+    @require_columns(entry)
+    if @first_in_the_way(entry, change.removed) is some(other) { fail Overlap { entry, other } }
+    if change.added[..at].first_where(each => each.clashes_with(entry)) is some(other) {
+      fail Overlap { entry, other }
     }
   }
+}
 
-  var log = copy self
-  for at, removed in change.removed {
+fn CoreLog.first_in_the_way(self, entry: Entry, removed: [Entry]) -> Entry? {
+  claim (result is none)
+    == every other in @entries { removed.has(other) or not other.clashes_with(entry) }
+
+  kept = try @entries[@position(entry)..].first_where(other => not removed.has(other))
+  if kept.clashes_with(entry) { kept } else { none }
+}
+
+// A change that doesn't fit may be left partly made.
+pub fn CoreLog.make(edit self, change: Change) {
+  claim if change.fits(old self) { succeeds }
+  claim if succeeds { change.turns(old self, self) }
+
+  // Most edits keep their entry's depths, and then the entries below it needn't be shifted.
+  if change.removed is [was]
+      and change.added is [now]
+      and now.kind == was.kind
+      and now.stretch == was.stretch
+      and @has(was) {
+    @require_columns(now)
+    @exchange(was, now)
+    return
+  }
+
+  // From the bottom up, fewer are shifted.
+  for at, removed in reverse change.removed {
     invariant every entry: Entry {
-      log.entries.has(entry) == (@entries.has(entry) and not change.removed[..at].has(entry))
+      @entries.has(entry) == ((old @entries).has(entry) and not change.removed[at..].has(entry))
     }
 
-    log.remove(removed)
+    @remove(removed)
   }
 
   for at, added in change.added {
     invariant every entry: Entry {
-      log.entries.has(entry)
+      @entries.has(entry)
         == (change.added[..at].has(entry)
-          or (@entries.has(entry) and not change.removed.has(entry)))
+          or ((old @entries).has(entry) and not change.removed.has(entry)))
     }
 
-    if added.values.cells.first_where(cell => not @fields.has(cell.field)) is some(cell) {
-      fail NoColumn { entry: added, field: cell.field }
-    }
-
-    log.insert(added)
+    @require_columns(added)
+    @insert(added)
   }
+}
 
+pub fn CoreLog.after(self, change: Change) -> CoreLog {
+  claim if change.fits(self) { succeeds }
+  claim if succeeds { change.turns(self, result) }
+
+  var log = copy self
+  log.make(change)
   log
 }

@@ -140,7 +140,7 @@ pub fn Session.make(edit self, action: Edit, line: Str) {
 
   // Otherwise the draft is as `Draft.apply` left it, given this edit and the session's real claim.
   claim if succeeds {
-    any Draft.apply(draft, made, held) returned :applied {
+    any Draft.apply(draft, made, held) returned _ {
       draft == @draft and made == action and held == @lock.held
     }
   }
@@ -186,31 +186,28 @@ fn Session.widen_to_make(edit self, action: Edit, line: Str) {
     invariant keeps_lines(old self, self)
 
     @catch_up()
-    var edited = copy @draft
-    match edited.apply(action, @lock.held) {
-      :applied => {
-        @post(@lock.held)
-        prove keeps_lines(old self, self)
-        @accept(edited, action, line)
-        return
-      }
-      :needs(wider) => @grow_to(wider)
-    }
+    needed = @draft.needed_for(action, @lock.held)
+    if needed == @lock.held { break }
+    @grow_to(needed)
   }
+
+  @post(@lock.held)
+  prove keeps_lines(old self, self)
+  @accept(action, line)
 }
 
-fn Session.accept(edit self, take edited: Draft, action: Edit, line: Str) {
-  proved require edited.base == @draft.base, edited.stays_within(@lock.held)
+fn Session.accept(edit self, action: Edit, line: Str) {
+  proved require @draft.is_ready_for(action, @lock.held)
 
-  claim @draft == edited
+  claim succeeds
   claim @unsaved_lines.is_empty()
     or @unsaved_lines == old @unsaved_lines + [line]
     or (@unsaved_lines == old @unsaved_lines and is_idle_at_edge(action, @lock.held))
 
   // A move that goes nowhere doesn't claim the gap beyond its boundary. If a neighbor logged rock
   // there, the same line would need their depths, and would stop a replay of the list.
-  is_left_out = is_idle_at_edge(action, @lock.held) and edited.log == @draft.log
-  @draft = edited
+  is_left_out = is_idle_at_edge(action, @lock.held) and @draft.has_edits()
+  @draft.apply(action, @lock.held)
   if not @draft.has_edits() {
     @unsaved_lines.clear()
   } else if not is_left_out {
