@@ -47,6 +47,7 @@
 - A claim doesn't begin, widen or narrow unless its name can be written in `sessions/`, so a full disk refuses those. `quit` still gives it up.
 - A save waits at most 10 s for another save. If it's refused or the disk fails, the session keeps its edits, and it's safe to save again. A save that reported a disk error may be in the log all the same, and `revert` doesn't take it out.
 - If log.csv is changed by hand under an unsaved edit, that session can't edit or save until it's changed back, or the session reverts. That covers the entries that the edit replaces or removes, a new entry in the way of one that it adds, a new sample over rock that it changes, and a new interval against a boundary that it moves. A value is part of its entry. Removing or renaming a column in which an unsaved entry has a value counts too. Other changes are merged.
+- A session notices a change to log.csv at its next edit. If the change leaves the file's size and all of its times alone, as a write through a memory mapping can, a script may first run on for 10 ms. A save always sees it.
 - A value changed by hand on a sample over edited rock, or on the interval beyond a boundary that the edit removes, is another entry's value, and merges. Changing that entry's label or depths is a conflict.
 - For rule 9, removing or renaming a column is a change to everybody's depths. So a listed line that names the column is refused when it's typed again, even if a later line cleared its value.
 - A field's name is one word, with no kind of space and no control characters. Case matters, and no two columns share a name.

@@ -48,6 +48,12 @@ pub spec fn Draft.is_saved_in(self, saved: CoreLog) -> Bool {
   }
 }
 
+pub proof fn same_edits_are_saved_alike(earlier: Draft, later: Draft) {
+  claim every saved: CoreLog {
+    if later.has_same_edits(earlier) and later.is_saved_in(saved) { earlier.is_saved_in(saved) }
+  }
+}
+
 // Whether these depths have all that the unsaved edits change, and all that they need besides.
 pub spec fn Draft.stays_within(self, held: Stretch) -> Bool {
   opaque
@@ -357,7 +363,7 @@ pub fn Draft.catch_up(edit self, current: CoreLog) {
     if (old self).has_edited(entry) { @log.entries.has(entry) == (old @log).entries.has(entry) }
   }
 
-  claim if succeeds { @base == current } else { self == old self }
+  claim if succeeds { @base == current } else { identical(self, old self) }
   claim @has_same_edits(old self) or (old self).is_saved_in(current)
   claim every held: Stretch {
     if (old self).stays_within(held) { @stays_within(held) }

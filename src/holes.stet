@@ -12,7 +12,7 @@ import ./territory
 
 pub data Hole { folder: Path }
 
-fn Hole.log_file(self) -> Path { "{@folder}/log.csv" }
+pub fn Hole.log_file(self) -> Path { "{@folder}/log.csv" }
 
 pub fn Hole.lock_file(self) -> Path { "{@folder}/depths.lock" }
 

@@ -9,6 +9,7 @@ import ./holes { Hole }
 import ./log_format
 import ./logs { CoreLog, Entry, Label }
 import ./roster { Card, Seat }
+import ./snapshots { Snapshot }
 import ./territory
 
 pub type Session {
@@ -17,9 +18,12 @@ pub type Session {
   lock: DepthLock,
   seat: Seat,
   pub readonly draft: Draft,
+  // the file that the draft's base was read from, or none after a save or a revert
+  source: Snapshot?,
   pub readonly unsaved_lines: List<Text> = [],  // the lines that made the draft's edits, in order
 }
   claim @unsaved_lines.is_empty() == not @draft.has_edits()
+  claim if @source is some(source) { is_read_from(source, @hole, @draft.base) }
 
   // Whatever a save would add or remove lies in the depths that are locked. So do both sides of
   // each boundary that it would move, and all of each sample that it would change.
@@ -34,6 +38,10 @@ pub type Session {
   claim every pub method {
     if old @seat.card.held == old @lock.held { @seat.card.held == @lock.held }
   }
+
+spec fn is_read_from(source: Snapshot, hole: Hole, log: CoreLog) -> Bool {
+  source.path == hole.log_file() and log_format.decode(source.bytes) returns found and found == log
+}
 
 // The unsaved edits are just those of `earlier`. The one way to lose them is to find them all in
 // the file, as after a save that reported a disk error but went through.
@@ -58,7 +66,9 @@ spec fn adds_line(earlier: Session, session: Session, action: Edit, line: Str) -
 }
 
 spec fn is_found_saved(draft: Draft) -> Bool {
-  any Hole.read_log returned saved { draft.is_saved_in(saved) }
+  any Snapshot.of returned source {
+    log_format.decode(source.bytes) returns saved and draft.is_saved_in(saved)
+  }
 }
 
 pub type Refusal =
@@ -115,9 +125,10 @@ pub fn Session.open(hole: Hole, name: Label, wanted: Stretch) -> Session {
   // The log is read after the lock is taken, so it has all that the last holder saved.
   lock = lock_depths(hole, wanted)
   folder = hole.stat() else fail Refusal.hole_moved
-  draft = Draft.of(hole.read_log())
+  source = Snapshot.of(hole.log_file())
+  draft = Draft.of(log_format.decode(source.bytes))
   roster.require_seats(hole)
-  Session { hole, folder, lock, seat: Seat.occupy(hole, name, wanted), draft }
+  Session { hole, folder, lock, seat: Seat.occupy(hole, name, wanted), draft, source }
 }
 
 pub fn Session.held(self) -> Stretch { @lock.held }
@@ -152,12 +163,14 @@ pub fn Session.make(edit self, action: Edit, line: Str) {
   // It goes on top of the earlier edits.
   claim before Draft.apply(draft, _, _) { keeps_edits(old @draft, draft) }
 
-  // An edit is worked out on the hole's log as it was read after the latest widening, and only once
-  // the lock file is known to be the one that others use.
+  // An edit is worked out on the hole's log as it was read, or found unchanged, after the latest
+  // widening, and only once the lock file is known to be the one that others use.
   claim before Draft.apply(draft, _, _) {
     DepthLock.is_in_force returned true
-      and (last Hole.read_log(from) returned saved and from == old @hole and saved == draft.base)
-      and after depth_locks.lock_bytes(_, _) returned _ { Hole.read_log returned _ }
+      and (last Session.catch_up(fresh) returned _
+        and fresh.hole == old @hole
+        and fresh.draft.base == draft.base)
+      and after depth_locks.lock_bytes(_, _) returned _ { Session.catch_up returned _ }
   }
 
   @require_lock()
@@ -185,6 +198,7 @@ fn Session.widen_to_make(edit self, action: Edit, line: Str) {
     invariant keeps_edits(old @draft, @draft)
     invariant keeps_lines(old self, self)
 
+    proof drafts.same_edits_are_saved_alike(old @draft, @draft)
     @catch_up()
     needed = @draft.needed_for(action, @lock.held)
     if needed == @lock.held { break }
@@ -334,6 +348,7 @@ fn Session.read_log(self) -> CoreLog {
 
 fn Session.start_from(edit self, take saved: CoreLog) {
   @draft = Draft.of(saved)
+  @source = none
   @unsaved_lines.clear()
 }
 
@@ -341,7 +356,18 @@ pub fn Session.catch_up(edit self) {
   claim keeps_edits(old @draft, @draft)
   claim keeps_lines(old self, self)
 
-  @draft.catch_up(@read_log())
+  // The draft's base is the log in a file that has just been read, or just been found unchanged.
+  claim if succeeds {
+    @source is some(source)
+      and (Snapshot.of returned source
+        or any Snapshot.is_current(checked) returned true { checked == source })
+  }
+
+  @require_hole()
+  if edit @source is some(known) and known.is_current() { return }
+  source = Snapshot.of(@hole.log_file())
+  @draft.catch_up(log_format.decode(source.bytes))
+  @source = source
 
   // The file may turn out to have the edits already.
   if not @draft.has_edits() { @unsaved_lines.clear() }

@@ -206,6 +206,25 @@ def a_log_thats_a_named_pipe_is_refused():
         assert result.returncode == 2 and "piped/log.csv" in result.stderr, result
 
 
+def a_change_by_hand_is_noticed_even_if_it_keeps_the_size_and_the_time():
+    new_hole("by_hand", 1)
+    ann = Session("by_hand", 0, 10, "ann")
+    was = os.stat("by_hand/log.csv")
+    for _ in range(5):
+        for label, answer in ((b"sand", "already a boundary"), (b"silt", "changed in the saved log")):
+            with open("by_hand/log.csv", "r+b") as log:
+                log.seek(-5, os.SEEK_END)
+                log.write(label)
+            os.utime("by_hand/log.csv", ns=(was.st_atime_ns, was.st_mtime_ns))
+
+            # This is long enough for the session to stop reading the file at every line.
+            began = time.monotonic()
+            while time.monotonic() - began < 0.1:
+                ann.send("relabel 5 grit\nsplit 0" if label == b"sand" else "split 0")
+                assert answer in ann.answer()
+    ann.kill()
+
+
 signal.alarm(120)  # If anything waits forever, this fails the test.
 a_centimeter_is_a_byte()
 another_programs_lock_is_respected()
@@ -218,3 +237,4 @@ a_signal_stops_a_script_that_never_waits_or_is_never_read()
 a_closed_output_lists_the_edit_that_it_couldnt_answer()
 a_long_list_is_whole_and_can_be_replayed()
 a_log_thats_a_named_pipe_is_refused()
+a_change_by_hand_is_noticed_even_if_it_keeps_the_size_and_the_time()
