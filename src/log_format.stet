@@ -2,9 +2,9 @@
 import csv
 import ./depths { Depth, Stretch }
 import ./fields { Field, Value, Values, field_named, fixed_columns }
-import ./logs { CoreLog, Entry, Kind, Label }
+import ./logs { CoreLog, Entry, Kind, Name }
 
-data Row { kind: Kind, from: Depth, to: Depth, label: Label }
+data Row { kind: Kind, from: Depth, to: Depth, label: Name }
 
 Row is csv.Csv { is_saved = true }
 

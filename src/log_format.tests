@@ -1,5 +1,6 @@
 import ./depths { deepest }
 import ./examples { described, log_of, rock, sample }
+import ./logs { Label }
 
 test "a log is written one entry to a line" {
   log = log_of([rock(0, 4.5, "sand, \"gritty\""), sample(4, 5, "007")])
@@ -20,7 +21,7 @@ test "what's written reads back the same" (columns: List<Field>, entries: List<E
 // A save writes everybody's entries again, so one that came back different would undo their work.
 test "awkward labels, values and the extreme depths read back the same" {
   labels: List<Label> = [
-    " a ",
+    "a b",
     "\"",
     "a,b",
     "=1+1",
@@ -32,7 +33,7 @@ test "awkward labels, values and the extreme depths read back the same" {
     "\u{a0}é\u{a0}",
   ]
   label = labels[each(0..labels.size)]
-  first = described(rock(0, 0.01, label), [("note", label)])
+  first = described(rock(0, 0.01, label), [("note", each("{label}", " {label} "))])
   log = log_of([first, sample(deepest - 0.01, deepest, label)], ["note"])
   expect decode(encode(log)) == log
 }

@@ -4,10 +4,14 @@ import ./fields { Field, Value, Values }
 
 pub type Kind = rock | sample
 
-// A rock type, a sample's tag or a person's name.
-pub type Label = Text
+// A person's name, or a label as somebody wrote it.
+pub type Name = Text
   where not it.is_blank() and not it.chars.any(c => c.is_unsafe_to_print()),
     "can't be blank or have control characters"
+
+// A rock type or a sample's tag. It has only one spacing, so `==` says whether two are the same.
+pub type Label = Name
+  where not it.starts_with(" ") and not it.ends_with(" ") and not it.contains("  ")
 
 pub data Entry { kind: Kind, stretch: Stretch, label: Label, values: Values = Values.new() }
 

@@ -10,7 +10,7 @@ import ./drafts { Draft }
 import ./fields { Field, field_named, find_field }
 import ./holes { Hole, SaveIsBusy }
 import ./listings
-import ./logs { Label }
+import ./logs { Name }
 import ./prompt { Ending }
 import ./renames { NothingToRename }
 import ./roster { NoSeat, Seat }
@@ -72,7 +72,7 @@ type Command =
 data Editing {
   from: Depth,
   to: Depth,
-  name: Label?,      // the name that others see, if it isn't $USER
+  name: Name?,       // the name that others see, if it isn't $USER
   keep_going: Bool,  // carry on after a refusal, even if the commands aren't typed at a terminal
 } where from < to, "FROM has to be above TO"
 
@@ -83,7 +83,7 @@ data Charting {
   by: Text?,  // a field whose values to draw in place of the rock types
 } where to is not some(bottom) or from < bottom, "--from has to be above --to"
 
-data Renaming { from: Label, to: Label }
+data Renaming { from: Name, to: Name }
 
 Command is cli.Cli { session as "edit" }
 Editing is cli.Cli { from as "FROM", to as "TO", name as "--as NAME" }
@@ -138,7 +138,7 @@ fn edit_hole(hole: Hole, editing: Editing) -> Ending {
   ending
 }
 
-fn login_name() -> Label? { Label.of("{try Env.get("USER")}") }
+fn login_name() -> Name? { Name.of("{try Env.get("USER")}") }
 
 pub fn main() -> u8 {
   command = cli.read<Command>("corelog") catch e { return cli.report(e) }

@@ -2,7 +2,7 @@
 // depths as a session would, and keeps to the same rules.
 import ./depth_locks { ScatteredLock, Taken }
 import ./holes { Hole, NeedsOtherDepths }
-import ./logs { Label }
+import ./logs { Label, Name }
 import ./requests
 import ./sessions
 import ./territory
@@ -19,7 +19,7 @@ pub NothingToRename is Shown {
 }
 
 // Returns how many intervals were renamed.
-pub fn rename(hole: Hole, from: Label, typed: Label) -> Size {
+pub fn rename(hole: Hole, from: Label, typed: Name) -> Size {
   // The log is only replaced under a lock in this hole's lock file, and by just these names.
   claim before ScatteredLock.acquire(path, _) { path == hole.lock_file() }
   claim before Hole.rename(target, was, now, lock) {

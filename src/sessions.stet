@@ -7,7 +7,7 @@ import ./drafts { Draft }
 import ./edits { Edit }
 import ./holes { Hole }
 import ./log_format
-import ./logs { CoreLog, Entry, Label }
+import ./logs { CoreLog, Entry, Name }
 import ./roster { Card, Seat }
 import ./snapshots { Snapshot }
 import ./territory
@@ -113,7 +113,7 @@ fn lock_depths(hole: Hole, wanted: Stretch) -> DepthLock {
   DepthLock.acquire(hole.lock_file(), wanted) catch Taken(_) { fail blocked(hole, wanted, none) }
 }
 
-pub fn Session.open(hole: Hole, name: Label, wanted: Stretch) -> Session {
+pub fn Session.open(hole: Hole, name: Name, wanted: Stretch) -> Session {
   claim never uses Timer
   claim depth_locks.lock_bytes.calls.size <= 1
   claim before DepthLock.acquire(path, _) { path == hole.lock_file() }
