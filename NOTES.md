@@ -18,6 +18,7 @@
 12. I only change a value when I hold all of its interval or sample, and every sample that overlaps it.
 13. A rename changes every saved interval of that rock, or none of them.
 14. A rename changes nothing else: every depth, sample, value and column stays as it was.
+15. Labels that differ only in their spacing are the same label everywhere.
 
 ## Other rules
 - Everyone works on one machine.
@@ -55,7 +56,7 @@
 - A log with a bad name or value is damaged, and the message names the column. So that no value lands in the wrong column, every row needs a cell for each.
 - A save keeps every column, even an empty one, in the order that the file has then.
 - `fields` adds nothing if any name is bad, and only rewrites log.csv if a name is new. Given names, it waits at most 10 s for a save, and then exits with 3.
-- `rename` takes OLD as it's given, spaces and all. A tab in either name is a control character, and isn't turned into a space.
+- Single-spacing only touches ordinary spaces. A no-break space is part of a word, as it is in a typed label. In log.csv or in a name for `rename`, a tab is a control character, and isn't turned into a space. A person's name keeps its spacing.
 - `rename` leaves unsaved intervals alone, so a session can save the old name afterward.
 - `rename` holds its depths only while it runs, and has no name in `who` or the chart. It needs depths.lock, so it exits with 2 if that's missing, or is replaced before its turn comes.
 - If `rename` needs more than 1,000 intervals and samples, it also holds the free depths between them, since so many separate locks are slow. Depths between them that somebody holds still don't refuse it.

@@ -2,7 +2,7 @@
 import unicode
 import ./depths { Depth, Meters, Stretch }
 import ./fields { Field }
-import ./logs { CoreLog, Entry, Label }
+import ./logs { CoreLog, Entry }
 import ./roster { Card }
 
 pub type Rows = u16 where it > 0
@@ -12,8 +12,11 @@ pub const usual_rows: Rows = 30
 // Rock types get these in the order that they appear, and then they're used again.
 const patterns: List<Text> = [".", "-", "v", "+", "o", "~", "/", "=", "x", ":", "^", "%"]
 
+// An interval, with its rock type or the value that stands in for that.
+data DrawnRock { stretch: Stretch, name: Text }
+
 // A stretch in which nothing begins or ends.
-data Band { stretch: Stretch, rock: Entry?, sample: Entry?, cards: List<Card> }
+data Band { stretch: Stretch, rock: DrawnRock?, sample: Entry?, cards: List<Card> }
 
 // Draws from `from` to `to`, or to the deepest depth that's logged or claimed. The chart is to a
 // scale of about `rows` rows, except that each band has at least one, so no gap is too thin to see.
@@ -31,11 +34,11 @@ pub fn draw(
     else return "nothing is logged or claimed below {from}\n"
 
   var lines: List<List<Text>> = [["depth", "core", by else "rock", "sample", "claim"]]
-  var rocks_seen = Map<Label, Size>(), unlogged: Meters = 0, above: Band? = none
+  var rocks_seen = Map<Text, Size>(), unlogged: Meters = 0, above: Band? = none
   for stretch in cut(window, marks) {
     band = Band {
       stretch,
-      rock: drawn_rock(log, stretch.top, by),
+      rock: log.entry_at(:rock, stretch.top).map(rock => drawn(rock, by)),
       sample: log.entry_at(:sample, stretch.top),
       cards: cards.filter(card => card.held.has(stretch.top)),
     }
@@ -54,10 +57,9 @@ pub fn draw(
   "{unicode.format_table(lines, [:right])}{unlogged} m of {window} isn't logged\n"
 }
 
-fn drawn_rock(log: CoreLog, depth: Depth, by: Field?) -> Entry? {
-  var rock: Entry = try log.entry_at(:rock, depth)
-  if by is some(field) { rock.label = rock.values.get(field) else "(none)" }
-  rock
+fn drawn(rock: Entry, by: Field?) -> DrawnRock {
+  name: Text = if by is some(field) { rock.values.get(field) else "(none)" } else { rock.label }
+  DrawnRock { stretch: rock.stretch, name }
 }
 
 // Every depth at which something begins or ends, in order.
@@ -89,16 +91,16 @@ fn height(band: Stretch, window: Stretch, rows: Rows) -> Int {
     else panic("a band is no longer than its window")
 }
 
-fn core_cell(band: Band, edit rocks_seen: Map<Label, Size>) -> Text {
+fn core_cell(band: Band, edit rocks_seen: Map<Text, Size>) -> Text {
   rock = band.rock else return ""
   count = rocks_seen.size
-  "|{patterns[rocks_seen.get_or_insert(rock.label, count) % patterns.size].repeat(8)}|"
+  "|{patterns[rocks_seen.get_or_insert(rock.name, count) % patterns.size].repeat(8)}|"
 }
 
 // Each thing is named in the first band that it's in.
 fn first_line(band: Band, above: Band?, core: Str) -> List<Text> {
   is_new_rock = above is not some(upper) or upper.rock != band.rock
-  rock_name: Text = if not is_new_rock { "" } else { band.rock?.label else "<< GAP >>" }
+  rock_name: Text = if not is_new_rock { "" } else { band.rock?.name else "<< GAP >>" }
 
   var sample = bar(band.sample is not none)
   if band.sample is some(entry) and above?.sample != band.sample { sample.add(" {entry.label}") }

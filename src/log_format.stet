@@ -2,7 +2,7 @@
 import csv
 import ./depths { Depth, Stretch }
 import ./fields { Field, Value, Values, field_named, fixed_columns }
-import ./logs { CoreLog, Entry, Kind, Name }
+import ./logs { CoreLog, Entry, Kind, Name, label_from }
 
 data Row { kind: Kind, from: Depth, to: Depth, label: Name }
 
@@ -86,7 +86,7 @@ fn read_entries(text: Str, columns: [Field]) -> List<Entry> {
     entries.push(Entry {
       kind: row.kind,
       stretch,
-      label: row.label,
+      label: label_from(row.label),
       values: read_values(reader, columns),
     })
   }

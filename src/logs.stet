@@ -10,8 +10,18 @@ pub type Name = Text
     "can't be blank or have control characters"
 
 // A rock type or a sample's tag. It has only one spacing, so `==` says whether two are the same.
-pub type Label = Name
-  where not it.starts_with(" ") and not it.ends_with(" ") and not it.contains("  ")
+pub type Label = Name where is_single_spaced(it)
+
+fn is_single_spaced(text: Str) -> Bool {
+  not text.starts_with(" ") and not text.ends_with(" ") and not text.contains("  ")
+}
+
+pub fn single_spaced(line: [u8]) -> Text { line.utf8_lossy().words().list().join(" ") }
+
+pub fn label_from(written: Name) -> Label {
+  if is_single_spaced(written) { return written }  // Nearly all are, and this is quicker.
+  Label.of(single_spaced(written)) else panic("spacing leaves a label's words alone")
+}
 
 pub data Entry { kind: Kind, stretch: Stretch, label: Label, values: Values = Values.new() }
 

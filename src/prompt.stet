@@ -8,6 +8,7 @@ import ./depth_locks { DepthLock }
 import ./holes { SaveIsBusy }
 import ./listings
 import ./log_format { Damaged }
+import ./logs
 import ./requests { Request }
 import ./roster
 import ./sessions { Blocked, Refusal, Session }
@@ -113,7 +114,7 @@ fn answer(edit session: Session, line: [u8]) -> Bool {
   claim if succeeds and requests.parse(line) returns some(request) {
     match request {
       :change(action) => any Session.make(_, made, listed) returned _ {
-        made == action and listed == requests.single_spaced(line)
+        made == action and listed == logs.single_spaced(line)
       }
       :widen(more) => Session.widen(_, more) returned _
       :narrow(kept) => Session.narrow(_, kept) returned _
@@ -136,7 +137,7 @@ fn answer(edit session: Session, line: [u8]) -> Bool {
   request = requests.parse(line) else return false
   held = session.held()
   match request {
-    :change(action) => session.make(action, requests.single_spaced(line))
+    :change(action) => session.make(action, logs.single_spaced(line))
     :widen(more) => session.widen(more)
     :narrow(kept) => session.narrow(kept)
     :show => {

@@ -2,8 +2,7 @@
 // depths as a session would, and keeps to the same rules.
 import ./depth_locks { ScatteredLock, Taken }
 import ./holes { Hole, NeedsOtherDepths }
-import ./logs { Label, Name }
-import ./requests
+import ./logs { Label, Name, label_from }
 import ./sessions
 import ./territory
 
@@ -19,20 +18,20 @@ pub NothingToRename is Shown {
 }
 
 // Returns how many intervals were renamed.
-pub fn rename(hole: Hole, from: Label, typed: Name) -> Size {
+pub fn rename(hole: Hole, old_name: Name, new_name: Name) -> Size {
   // The log is only replaced under a lock in this hole's lock file, and by just these names.
   claim before ScatteredLock.acquire(path, _) { path == hole.lock_file() }
   claim before Hole.rename(target, was, now, lock) {
     target == hole
-      and was == from
-      and now == requests.single_spaced(typed)
+      and was == label_from(old_name)
+      and now == label_from(new_name)
       and now != was
       and any ScatteredLock.acquire returned acquired { identical(acquired, lock) }
   }
 
   claim if succeeds { last Hole.rename returned count and result == count }
 
-  to = Label.of(requests.single_spaced(typed)) else panic("spacing leaves a label's words alone")
+  (from, to) = (label_from(old_name), label_from(new_name))
   var needed = territory.needed_to_rename(hole.read_log(), from)
   if to == from { fail NothingToRename.same_name(from) }
 

@@ -83,13 +83,14 @@ test "neither name may be blank or have a control character" with scenarios {
   })
 }
 
-test "the old name is taken with its spaces, so a rename can mend them" with scenarios {
+test "both names are single-spaced, as the log's are" with scenarios {
   with_hole(() => {
     spaced = each("wet  sand", " wet sand", "wet sand ")
     write_file("h/log.csv", first_log.replace("sand", spaced))
-    expect_refusal("rename h 'wet sand' grit", 1, "has the rock wet sand\n")
-    expect run_command("rename h '{spaced}' '{spaced}'").stdout == "renamed 1 interval\n"
-    expect read_file("h/log.csv")?.contains("\nrock,0.00,10.00,wet sand\n") == true
+    expect_refusal("rename h '{spaced}' 'wet sand'", 1, "the same as the old one, wet sand\n")
+    expect run_command("rename h '{each("wet sand", " wet   sand ")}' ' dry  sand'").stdout
+      == "renamed 1 interval\n"
+    expect read_file("h/log.csv")?.contains("\nrock,0.00,10.00,dry sand\n") == true
   })
 }
 

@@ -101,8 +101,6 @@ pub fn parse(line: [u8]) -> Request? {
   }
 }
 
-pub fn single_spaced(line: [u8]) -> Text { line.utf8_lossy().words().list().join(" ") }
-
 fn misuse_of(command: Str) -> Unreadable {
   line =
     help.lines().first_where(each => each.starts_with("{command} ")) else return :unknown(command)

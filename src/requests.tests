@@ -40,7 +40,7 @@ test "a line means the same once it's single spaced" (gaps: [u8; 5], label: Text
   blanks = gaps.map(gap => [" ", "\t", "  ", " \r", "\u{c}"][gap % 5])
   line = "{blanks[0]}add{blanks[1]}1{blanks[2]}2.50{blanks[3]}{label}{blanks[4]}"
   request = parse(line) catch _ { return }
-  expect parse(single_spaced(line)) == request
-  expect single_spaced(line).starts_with("add 1 2.50 ")
-  expect not single_spaced(line).chars.any(c => c.is_unsafe_to_print())
+  expect parse(logs.single_spaced(line)) == request
+  expect logs.single_spaced(line).starts_with("add 1 2.50 ")
+  expect not logs.single_spaced(line).chars.any(c => c.is_unsafe_to_print())
 }
