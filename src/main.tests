@@ -1,6 +1,6 @@
 // These tests run the real main on a simulated machine.
-import server/scenarios { CommandResult, read_file, run_command, write_file }
-import ./scenes { ask, first_log, start_session, with_hole }
+import server/scenarios { CommandResult, read_file, remove_file, run_command, write_file }
+import ./scenes { ask, first_log, saved, start_session, with_hole }
 
 test "init makes an empty log, and keeps one that's there" with scenarios {
   with_hole(() => {
@@ -14,6 +14,23 @@ test "init makes an empty log, and keeps one that's there" with scenarios {
       rock  40.00  50.00  granite
 
       """
+  })
+}
+
+test "init doesn't hide a lost log from a session" with scenarios {
+  with_hole(() => {
+    ann = start_session("30 40")
+    expect ask(ann, "add 30 40 clay") == ""
+    remove_file("h/log.csv")
+    expect run_command("init h") == CommandResult {
+      exit_code: 2,
+      stderr: "corelog: log.csv is missing; put it back, or else remove depths.lock to begin again\n",
+    }
+
+    expect run_command("show h").exit_code == 2
+    expect ask(ann, "save") == "corelog: \"h/log.csv\": no such file or folder"
+    write_file("h/log.csv", first_log)
+    expect ask(ann, "save") == "saved" and saved().size == 5
   })
 }
 
