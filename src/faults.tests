@@ -16,6 +16,33 @@ table Script    | command: Str   | input: Str {
   sample_across | "edit h 15 20" | "sample 9 16 S1\nsave\n"
 }
 
+test "two inits at once on a new hole both succeed" with scenarios {
+  with_hole(() => {
+    // The pause is shorter than the 10 s that anybody waits for a turn at the log.
+    operation = each(1..=50)
+    (first, second) = sim.pause_at_file_operation(
+      operation,
+      5s,
+      () => run_command("init new"),
+      _ => run_command("init new"),
+    )
+    expect first.exit_code == 0 and run_command("edit new 0 10").exit_code == 0
+    if second is some(result) { expect result.exit_code == 0 }
+    if operation == 50 { expect second is none }  // So no operation was left out.
+  })
+}
+
+test "an init that's cut off can be run again" with scenarios {
+  with_hole(() => {
+    simulate(() => {
+      for _ in 0..2 { _ = run_command("init new") }
+    })
+
+    power_loss()
+    expect run_command("init new").exit_code == 0 and run_command("edit new 0 10").exit_code == 0
+  })
+}
+
 test "two sessions at once act as if one ran after the other" with scenarios {
   set_time_limit(120s)
   (first, second) = (each(Script.all), each(Script.all))

@@ -24,6 +24,9 @@ pub fn Hole.stat(self) -> Stat? { io.stat(@folder) }
 pub fn Hole.set_up(self) {
   claim never uses files except [files.read, io.make_folders, io.save_new, io.open_to_write]
 
+  // A hole that has been set up before is never given an empty log.
+  claim before io.save_new(_, _, _) { io.exists(@lock_file()) returned false }
+
   io.make_folders(@cards_folder())
   if io.exists(@log_file()) {
     _ = @read_log()

@@ -1,4 +1,5 @@
 // These tests run the real main on a simulated machine.
+import io
 import server/scenarios { CommandResult, read_file, remove_file, run_command, write_file }
 import ./scenes { ask, first_log, saved, start_session, with_hole }
 
@@ -31,6 +32,24 @@ test "init doesn't hide a lost log from a session" with scenarios {
     expect ask(ann, "save") == "corelog: \"h/log.csv\": no such file or folder"
     write_file("h/log.csv", first_log)
     expect ask(ann, "save") == "saved" and saved().size == 5
+  })
+}
+
+test "init sets up a folder with any of a hole's files, unless it has lost its log" with scenarios {
+  with_hole(() => {
+    (has_log, has_lock, has_cards) = (each(true, false), each(true, false), each(true, false))
+    if has_log { write_file("x/log.csv", first_log) }
+    if has_lock { write_file("x/depths.lock", "") }
+    if has_cards { io.make_folders("x/sessions") }
+
+    result = run_command("init x")
+    if has_lock and not has_log {
+      expect result.exit_code == 2 and result.stderr.contains("log.csv is missing")
+      expect read_file("x/log.csv") is none and io.exists("x/sessions") == has_cards
+    } else {
+      expect result == CommandResult {} and run_command("edit x 0 10").exit_code == 0
+      expect read_file("x/log.csv") == if has_log { first_log } else { "kind,from,to,label\n" }
+    }
   })
 }
 
