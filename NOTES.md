@@ -63,6 +63,7 @@
 - `rename` waits at most 10 s for a save, and then exits with 3. If that save changed which depths it needs, it starts again.
 - A rename that reported a disk error, or couldn't print its count, may be in the log all the same.
 - A session's `show` has the values and the column order that it last read.
+- Several `init`s at once on a new hole all succeed, unless one is stopped for 10 s as it writes the log. By rule 6, the others then give up, with exit code 2.
 - A log.csv that's a named pipe is refused at once, with exit code 2. An open session refuses whatever needs the log, even `revert`, and keeps its edits. A card that's a named pipe is refused too.
 - If the log is damaged or missing, or the folder was replaced, `revert` reports that, but drops the edits all the same.
 - If depths.lock is removed or replaced, open sessions can't edit, widen or narrow. `init` makes a new one, and they can then save while nobody holds any of their depths in it. What later sessions save then counts as a change by hand.

@@ -20,21 +20,44 @@ pub fn Hole.cards_folder(self) -> Path { "{@folder}/sessions" }
 
 pub fn Hole.stat(self) -> Stat? { io.stat(@folder) }
 
-// Makes whatever is missing. A log that's already there is checked and kept.
+pub data LogIsLost {}
+
+pub LogIsLost is Shown {
+  fn text(self) -> Text {
+    "log.csv is missing; put it back, or else remove depths.lock to begin again"
+  }
+}
+
+// Makes whatever is missing, unless the hole has lost its log. A log that's already there is
+// checked and kept.
 pub fn Hole.set_up(self) {
-  claim never uses files except [files.read, io.make_folders, io.save_new, io.open_to_write]
+  claim never uses files except [
+    files.read,
+    io.make_folders,
+    io.save_new,
+    io.sync_parent,
+    io.open_to_write,
+  ]
 
   // A hole that has been set up before is never given an empty log.
   claim before io.save_new(_, _, _) { io.exists(@lock_file()) returned false }
 
+  // The lock file is made last and looked for first. So one without a log is never the work of an
+  // init that was cut off, or that's still running.
+  has_lock = io.exists(@lock_file())
+  has_log = io.exists(@log_file())
+  if has_lock and not has_log { fail LogIsLost {} }
+
   io.make_folders(@cards_folder())
-  if io.exists(@log_file()) {
+  if has_log {
     _ = @read_log()
   } else {
     empty = log_format.encode(CoreLog.new())
     io.save_new(@log_file(), empty, wait: save_patience) catch io.Error { reason: :exists, .. } {}
   }
 
+  // An init that was cut off may not have synced the log's name, which has to reach the disk first.
+  io.sync_parent(@log_file())
   _ = io.open_to_write(@lock_file())
 }
 
