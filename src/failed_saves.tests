@@ -1,6 +1,7 @@
 // What's said of a save that fails, with the real main on a simulated machine.
-import server/scenarios { CommandResult, run_command, set_disk_fault, write_file }
-import ./scenes { saved, with_hole }
+import sim
+import server/scenarios { main_host, read_file, run_command, set_disk_fault, write_file }
+import ./scenes { ask, first_log, saved, start_session, with_hole }
 
 const warning = "may have been saved, so look at the log before typing them again"
 const dropped = "corelog: the unsaved edits were dropped\n"
@@ -22,5 +23,60 @@ test "edits that a failed save put in the log aren't just called dropped" with s
     expect failure.starts_with("corelog: \"h/log.csv\": ")
       and failure.ends_with("; the edits {warning}")
     expect rest == "corelog: stopped at line 3\n{warned_and_dropped}remove 5\nmove 10 0\n"
+  })
+}
+
+// The session has ended, and its one edit was `remove 5`.
+fn expect_true_ending(stderr: Str) {
+  if read_file("h/log.csv") == first_log {
+    expect stderr.ends_with("{dropped}remove 5\n")
+  } else if stderr.contains("dropped") {
+    expect stderr.ends_with("{warned_and_dropped}remove 5\n")
+  }
+}
+
+test "whichever call of a save fails, no edit in the log is dropped without a warning"
+    with scenarios {
+  with_hole(() => {
+    ann = start_session("0 20")
+    expect ask(ann, "remove 5") == ""
+
+    // The disk fails once, or else goes on failing, so that the log can't be looked at.
+    (good_calls, more_failures) = (each(0..=40), each(0, 20))
+    main_host().edit_disk(disk => {
+      disk.failing_calls = [good_calls][..] + List.filled(more_failures, 0)
+    })
+
+    said = ask(ann, "save")
+    unused = main_host().edit_disk(disk => replace(edit disk.failing_calls, []))
+    if good_calls == 40 { expect unused.size == 1 + more_failures }  // So no call was left out.
+
+    if read_file("h/log.csv") != first_log {
+      expect said.starts_with("saved") or said.contains(warning)
+    } else if more_failures == 0 {
+      expect not said.contains(warning)
+    }
+
+    ann.close_input()
+    expect ann.wait_for_exit(1s) is not none
+    expect_true_ending(ann.stderr())
+  })
+}
+
+test "nor is one when a signal comes at any point of a failing save" with scenarios {
+  with_hole(() => {
+    ann = start_session("0 20")
+    expect ask(ann, "remove 5") == ""
+    set_disk_fault(:error_after(1), optional: true)
+    operation = each(1..=50)
+    (_, signaled) =
+      sim.pause_at_file_operation(operation, 10ms, () => ask(ann, "save"), _ => ann.signal(:term))
+    set_disk_fault(:ok)
+
+    if operation == 50 { expect signaled is none }  // So no operation was left out.
+    if signaled is not none {
+      expect ann.exit_code() == 143
+      expect_true_ending(ann.stderr())
+    }
   })
 }
