@@ -19,6 +19,7 @@
 13. A rename changes every saved interval of that rock, or none of them.
 14. A rename changes nothing else: every depth, sample, value and column stays as it was.
 15. Labels that differ only in their spacing are the same label everywhere.
+16. I'm never told that an edit was dropped, with no warning, when my save put it in the log.
 
 ## Other rules
 - Everyone works on one machine.
@@ -46,7 +47,8 @@
 - A closed output stops a script like any refusal, and ends a session at a terminal. With `--keep-going`, a script carries on past it, and can still save.
 - Ctrl-C or SIGTERM abandons a save that hasn't yet replaced log.csv, and lets one that has finish. Output that's partly written gets 2 s more, and the program is ended after 5 s at most.
 - A claim doesn't begin, widen or narrow unless its name can be written in `sessions/`, so a full disk refuses those. `quit` still gives it up.
-- A save waits at most 10 s for another save. If it's refused or the disk fails, the session keeps its edits, and it's safe to save again. A save that reported a disk error may be in the log all the same, and `revert` doesn't take it out.
+- A save waits at most 10 s for another save. If it's refused or the disk fails, the session keeps its edits, and it's safe to save again.
+- A save that fails as it writes then looks at the log. It says that the edits may have been saved unless it sees none of them there. `revert` doesn't take them out, and the next edit takes them off the list if it finds them saved.
 - If log.csv is changed by hand under an unsaved edit, that session can't edit or save until it's changed back, or the session reverts. That covers the entries that the edit replaces or removes, a new entry in the way of one that it adds, a new sample over rock that it changes, and a new interval against a boundary that it moves. A value is part of its entry. Removing or renaming a column in which an unsaved entry has a value counts too. Other changes are merged.
 - A session notices a change to log.csv at its next edit. If the change leaves the file's size and all of its times alone, as a write through a memory mapping can, a script may first run on for 10 ms. A save always sees it.
 - A value changed by hand on a sample over edited rock, or on the interval beyond a boundary that the edit removes, is another entry's value, and merges. Changing that entry's label or depths is a conflict.

@@ -26,6 +26,15 @@ pub fn Draft.has_edits(self) -> Bool {
   not @edited.is_empty()
 }
 
+// Whether any of the unsaved edits shows in `saved`.
+pub fn Draft.shows_in(self, saved: CoreLog) -> Bool {
+  claim result == any entry: Entry {
+    @has_edited(entry) and saved.entries.has(entry) == @log.entries.has(entry)
+  }
+
+  @edited.any(entry => saved.has(entry) == @log.has(entry))
+}
+
 pub spec fn Draft.has_edited(self, entry: Entry) -> Bool {
   @log.entries.has(entry) != @base.entries.has(entry)
 }

@@ -80,3 +80,42 @@ test "nor is one when a signal comes at any point of a failing save" with scenar
     }
   })
 }
+
+test "the warning is repeated for just as long as those edits are listed" with scenarios {
+  with_hole(() => {
+    ann = start_session("0 20")
+    set_disk_fault(:error_after(1))
+    expect ask(ann, "remove 5\nsave").contains(warning)
+    set_disk_fault(:ok)
+
+    (line, is_listed) = each(
+      ("show", true),
+      ("quit", true),
+      ("split 99", true),
+      ("save\nsplit 15", false),
+      ("revert\nsplit 15", false),
+      ("split 15", false),
+    )
+    _ = ask(ann, line)
+    said_before = ann.stderr().size
+    ann.close_input()
+    expect ann.wait_for_exit(1s) == 2
+    expect ann.stderr()[said_before..]
+      == if is_listed { "{warned_and_dropped}remove 5\n" } else { "{dropped}split 15\n" }
+  })
+}
+
+test "a later save that's refused doesn't warn, or take the warning back" with scenarios {
+  with_hole(() => {
+    ann = start_session("0 20")
+    set_disk_fault(:error_after(1))
+    expect ask(ann, "remove 5\nsave").contains(warning)
+    set_disk_fault(:ok)
+
+    write_file("h/log.csv", each(first_log.replace("sand", "silt"), "rubbish"))
+    said = ask(ann, "save")
+    expect said.starts_with("corelog: ") and not said.contains(warning)
+    ann.close_input()
+    expect ann.wait_for_exit(1s) == 2 and ann.stderr().ends_with("{warned_and_dropped}remove 5\n")
+  })
+}

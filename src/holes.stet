@@ -90,11 +90,20 @@ pub SaveIsBusy is Shown {
   }
 }
 
+// A save failed, but its edits are in the log, or else the log can't be read to find out.
+pub data MayBeSaved { cause: io.Error }
+
+pub const look_first = "may have been saved, so look at the log before typing them again"
+
+pub MayBeSaved is Shown {
+  fn text(self) -> Text { "{@cause}; the edits {look_first}" }
+}
+
 // Merges the draft into the log as it is now, and returns the result. Saves take turns, and each
 // replaces the file in one step.
 pub fn Hole.save(self, draft: Draft) -> CoreLog {
   // The one write is an update of the log, and it has finished when this returns.
-  claim never uses files except [io.update]
+  claim never uses files except [io.update, Hole.read_log]
   claim io.update.calls.size == 1
   claim before io.update(path, _, _, _) { path == @log_file() }
   claim if succeeds { io.update returned _ }
@@ -108,7 +117,17 @@ pub fn Hole.save(self, draft: Draft) -> CoreLog {
     last log_format.decode returned found and result == draft.merged_into(found)
   }
 
-  var merged = CoreLog.new()
+  // Once the new log may have been written, a disk error only passes for a plain failure if the log
+  // has then been seen to lack the edits.
+  claim if draft.has_edits() and (fails io.Error or fails SaveIsBusy) {
+    after log_format.encode(_) returned _ {
+      last Hole.read_log returned log and not draft.shows_in(log)
+    }
+  }
+
+  claim if fails MayBeSaved(_) { draft.has_edits() }
+
+  var merged = CoreLog.new(), is_merged = false
   io.update(@log_file(), wait: save_patience, saved => {
     // What's written is the merge with the very bytes that it replaces.
     claim if succeeds {
@@ -119,12 +138,20 @@ pub fn Hole.save(self, draft: Draft) -> CoreLog {
 
     bytes = saved else fail io.error(@log_file(), :missing)
     merged = draft.merged_into(log_format.decode(bytes))
+    is_merged = true
     log_format.encode(merged)
-  }) catch io.Error { reason: :busy, .. } {
-    fail SaveIsBusy {}
+  }) catch io.Error(cause) {
+    if is_merged and @may_have_edits_of(draft) { fail MayBeSaved { cause } }
+    if cause.reason is :busy { fail SaveIsBusy {} }
+    fail cause
   }
 
   merged
+}
+
+fn Hole.may_have_edits_of(self, draft: Draft) -> Bool {
+  log = as_cleanup(() => @read_log()) catch _ { return draft.has_edits() }
+  draft.shows_in(log)
 }
 
 // Adds an empty column for each new name, and returns the log as it is then. It takes its turn with

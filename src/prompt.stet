@@ -5,7 +5,7 @@ import tasks
 import unix { Stderr, Terminal }
 import ./charts
 import ./depth_locks { DepthLock }
-import ./holes { SaveIsBusy }
+import ./holes { MayBeSaved, SaveIsBusy }
 import ./listings
 import ./log_format { Damaged }
 import ./logs
@@ -25,6 +25,8 @@ pub fn report(ending: Ending, message: Str) -> Ending {
   ending
 }
 
+const failed_save_warning = "a save failed, but some of these edits {holes.look_first}"
+
 // Runs the session until its input ends, it stops or its task is canceled.
 pub fn converse(edit session: Session, keep_going: Bool) -> Ending {
   // However it ends, even by a failure, the edits that are left have been listed.
@@ -34,6 +36,10 @@ pub fn converse(edit session: Session, keep_going: Bool) -> Ending {
 
   claim before Stderr.write(_) {
     last report(_, said) returned _ and said == "the unsaved edits were dropped"
+  }
+
+  claim if session.draft.has_edits() and session.may_be_saved {
+    any report(_, said) returned _ { said == failed_save_warning }
   }
 
   // Until then, edits are only dropped, and depths only given up, when the latest line asks for
@@ -50,6 +56,7 @@ pub fn converse(edit session: Session, keep_going: Bool) -> Ending {
 
   if not session.draft.has_edits() { return ending }
 
+  if session.may_be_saved { _ = report(ending, failed_save_warning) }
   dropped = report(:refused, "the unsaved edits were dropped")
 
   // If this fails, there's nowhere left to say so.
@@ -71,6 +78,8 @@ fn answer_lines(edit session: Session, keep_going: Bool) -> Ending {
       if tasks.is_canceled() { break }
       ending = match e {
         io.Error(_) | Damaged(_) => report(:file_trouble, "{e}")
+        MayBeSaved(doubt) =>
+          report(if doubt.cause.reason is :busy { :busy } else { :file_trouble }, "{e}")
         Blocked(_) | SaveIsBusy(_) => report(:busy, "{e}")
         else => report(:refused, "{e}")
       }

@@ -5,7 +5,7 @@ import ./depth_locks { DepthLock, Taken }
 import ./depths { Stretch }
 import ./drafts { Draft }
 import ./edits { Edit }
-import ./holes { Hole }
+import ./holes { Hole, MayBeSaved }
 import ./log_format
 import ./logs { CoreLog, Entry, Name }
 import ./roster { Card, Seat }
@@ -21,8 +21,10 @@ pub type Session {
   // the file that the draft's base was read from, or none after a save or a revert
   source: Snapshot?,
   pub readonly unsaved_lines: List<Text> = [],  // the lines that made the draft's edits, in order
+  pub readonly may_be_saved: Bool = false,  // whether a failed save may have written some of those
 }
   claim @unsaved_lines.is_empty() == not @draft.has_edits()
+  claim if @may_be_saved { @draft.has_edits() }
   claim if @source is some(source) { is_read_from(source, @hole, @draft.base) }
 
   // Whatever a save would add or remove lies in the depths that are locked. So do both sides of
@@ -33,6 +35,9 @@ pub type Session {
   claim every pub method {
     if (old @draft).has_edits() { @lock.held.covers(old @lock.held) }
   }
+
+  // A doubt about a save lasts until the list of unsaved edits starts again.
+  claim every pub method { keeps_doubt(old self, self) }
 
   // Whatever fails, the card goes on showing the real claim.
   claim every pub method {
@@ -63,6 +68,13 @@ spec fn adds_line(earlier: Session, session: Session, action: Edit, line: Str) -
     or has == had + [line]
     or (has == [line] and is_found_saved(earlier.draft))
     or (has == had and action is :move(at, to) and at == to and session.lock.held.has_end_at(at))
+}
+
+spec fn keeps_doubt(earlier: Session, session: Session) -> Bool {
+  not earlier.may_be_saved
+    or session.may_be_saved
+    or session.unsaved_lines.is_empty()
+    or is_found_saved(earlier.draft)
 }
 
 spec fn is_found_saved(draft: Draft) -> Bool {
@@ -193,10 +205,12 @@ fn Session.widen_to_make(edit self, action: Edit, line: Str) {
   claim if fails { keeps_edits(old @draft, @draft) }
   claim if fails { keeps_lines(old self, self) }
   claim if succeeds { adds_line(old self, self, action, line) }
+  claim keeps_doubt(old self, self)
 
   loop {
     invariant keeps_edits(old @draft, @draft)
     invariant keeps_lines(old self, self)
+    invariant keeps_doubt(old self, self)
 
     proof drafts.same_edits_are_saved_alike(old @draft, @draft)
     @catch_up()
@@ -224,6 +238,7 @@ fn Session.accept(edit self, action: Edit, line: Str) {
   @draft.apply(action, @lock.held)
   if not @draft.has_edits() {
     @unsaved_lines.clear()
+    @may_be_saved = false
   } else if not is_left_out {
     @unsaved_lines.push(line)
   }
@@ -301,6 +316,8 @@ pub fn Session.save(edit self) {
     @draft == old @draft and @unsaved_lines == old @unsaved_lines
   }
 
+  claim if Hole.save failed MayBeSaved { .. } { fails MayBeSaved and @may_be_saved }
+
   // Its depths are locked in the file that others use, whichever that is by now.
   claim before Hole.save(_, _) {
     last DepthLock.is_in_force returned true
@@ -327,7 +344,12 @@ pub fn Session.save(edit self) {
 
   // If the lock file was replaced, the same depths are held in the new one until this returns.
   _stand_in: DepthLock? = if @lock.is_in_force() { none } else { lock_depths(@hole, @lock.held) }
-  @start_from(@hole.save(@draft))
+  written = @hole.save(@draft) catch MayBeSaved(doubt) {
+    @may_be_saved = true
+    fail doubt
+  }
+
+  @start_from(written)
 }
 
 // A log that's a named pipe refuses this, and the edits are kept. After any other trouble with the
@@ -350,6 +372,7 @@ fn Session.start_from(edit self, take saved: CoreLog) {
   @draft = Draft.of(saved)
   @source = none
   @unsaved_lines.clear()
+  @may_be_saved = false
 }
 
 pub fn Session.catch_up(edit self) {
@@ -370,5 +393,8 @@ pub fn Session.catch_up(edit self) {
   @source = source
 
   // The file may turn out to have the edits already.
-  if not @draft.has_edits() { @unsaved_lines.clear() }
+  if not @draft.has_edits() {
+    @unsaved_lines.clear()
+    @may_be_saved = false
+  }
 }
