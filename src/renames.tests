@@ -280,3 +280,35 @@ test "a rename waits its turn behind a stopped save, but not for long" with scen
     if operation == 80 { expect renamed is none }  // So no operation was left out.
   })
 }
+
+// There are too many intervals of basalt for a lock on each, and clay lies between them.
+fn striped_log() -> Text {
+  rows =
+    List.filled_by(2002, at => "rock,{at},{at + 1},{if at % 2 == 0 { "basalt" } else { "clay" }}\n")
+  "kind,from,to,label\n{rows.join("")}"
+}
+
+// Renames the basalt, and has a session try for some depths just before one of its file operations.
+fn rename_beside_newcomer(operation: Int, depths: Str) -> CommandResult {
+  (renamed, newcomer) = sim.pause_at_file_operation(
+    operation,
+    1h,
+    () => run_command("rename h basalt dolerite"),
+    _ => {
+      session = start_command("edit h {depths}")
+      scenarios.wait(1s)
+      session
+    },
+  )
+
+  expect newcomer is not none
+  renamed
+}
+
+test "a large rename isn't refused by a session that begins between its intervals" with scenarios {
+  with_hole(() => {
+    write_file("h/log.csv", striped_log())
+    expect rename_beside_newcomer(1000, "1 2")
+      == CommandResult { stdout: "renamed 1001 intervals\n" }
+  })
+}
