@@ -78,6 +78,9 @@ pub fn ScatteredLock.acquire(path: Path, wanted: [Stretch]) -> ScatteredLock {
     }
   }
 
+  // Only depths that are wanted can refuse it.
+  claim if fails Taken(taken) { wanted.has(taken.wanted) }
+
   file = io.open_to_write(path, create: false)
   ranges = if wanted.size > many_locks { bridged(file, wanted) } else { copy wanted }
   for range in ranges { lock_bytes(file, range) }

@@ -31,6 +31,11 @@ pub fn rename(hole: Hole, old_name: Name, new_name: Name) -> Size {
 
   claim if succeeds { last Hole.rename returned count and result == count }
 
+  // It's only refused a stretch that the log needed when it was last read.
+  claim before sessions.blocked(_, refused, _) {
+    last territory.needed_to_rename returned needed and needed.has(refused)
+  }
+
   (from, to) = (label_from(old_name), label_from(new_name))
   var needed = territory.needed_to_rename(hole.read_log(), from)
   if to == from { fail NothingToRename.same_name(from) }

@@ -312,3 +312,28 @@ test "a large rename isn't refused by a session that begins between its interval
       == CommandResult { stdout: "renamed 1001 intervals\n" }
   })
 }
+
+test "nor is any rename refused for an interval that has just become another rock" with scenarios {
+  with_hole(() => {
+    write_file("h/log.csv", sampled_log)
+    operation = each(1..=60)
+    (renamed, bob) = sim.pause_at_file_operation(
+      operation,
+      1h,
+      () => run_command("rename h basalt dolerite"),
+      _ => {
+        session = start_command("edit h 0 10")
+        session.type_text("relabel 5 clay\nsave\n")
+        scenarios.wait(1s)
+        session
+      },
+    )
+
+    is_relabeled = bob is some(session) and session.stdout().contains("saved")
+    expect renamed == CommandResult {
+      stdout: if is_relabeled { "renamed 1 interval\n" } else { "renamed 2 intervals\n" },
+    }
+
+    if operation == 60 { expect bob is none }  // So no operation was left out.
+  })
+}
