@@ -1,7 +1,7 @@
 # Notes
 
 ## Open questions
-- May `rename` change depths that a session holds? The ticket doesn't say, and rules 3 and 5 say no. So it needs each interval of that rock, and all of each sample over one. If somebody holds any of that, even with no edits, it's refused at once with exit code 3, and renames nothing.
+None.
 
 ## Rules that must always hold
 1. Saved intervals never overlap.
@@ -20,6 +20,7 @@
 14. A rename changes nothing else: every depth, sample, value and column stays as it was.
 15. Labels that differ only in their spacing are the same label everywhere.
 16. I'm never told that an edit was dropped, with no warning, when my save put it in the log.
+17. Depths that a rename doesn't need never refuse it.
 
 ## Other rules
 - Everyone works on one machine.
@@ -59,9 +60,10 @@
 - A save keeps every column, even an empty one, in the order that the file has then.
 - `fields` adds nothing if any name is bad, and only rewrites log.csv if a name is new. Given names, it waits at most 10 s for a save, and then exits with 3.
 - Single-spacing only touches ordinary spaces. A no-break space is part of a word, as it is in a typed label. In log.csv or in a name for `rename`, a tab is a control character, and isn't turned into a space. A person's name keeps its spacing.
+- `rename` is refused at once, with exit code 3, while anybody holds depths that it needs, even with no edits there.
 - `rename` leaves unsaved intervals alone, so a session can save the old name afterward.
 - `rename` holds its depths only while it runs, and has no name in `who` or the chart. It needs depths.lock, so it exits with 2 if that's missing, or is replaced before its turn comes.
-- If `rename` needs more than 1,000 intervals and samples, it also holds the free depths between them, since so many separate locks are slow. Depths between them that somebody holds still don't refuse it.
+- If `rename` needs more than 1,000 intervals and samples, it also holds the free depths between them, since so many separate locks are slow. So while it runs, a session or another rename can be refused those depths.
 - `rename` waits at most 10 s for a save, and then exits with 3. If that save changed which depths it needs, it starts again.
 - A rename that reported a disk error, or couldn't print its count, may be in the log all the same.
 - A session's `show` has the values and the column order that it last read.

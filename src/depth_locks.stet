@@ -80,38 +80,29 @@ pub fn ScatteredLock.acquire(path: Path, wanted: [Stretch]) -> ScatteredLock {
 
   // Only depths that are wanted can refuse it.
   claim if fails Taken(taken) { wanted.has(taken.wanted) }
+  claim every lock_bytes(_, refused) failed _ {
+    fails io.Error(_) or (fails Taken(taken) and taken.wanted == refused)
+  }
 
   file = io.open_to_write(path, create: false)
-  ranges = if wanted.size > many_locks { bridged(file, wanted) } else { copy wanted }
-  for range in ranges { lock_bytes(file, range) }
+  for at, stretch in wanted {
+    lock_bytes(file, stretch)
+    if at > 0 and wanted.size > many_locks { bridge(file, wanted[at - 1], stretch) }
+  }
+
   ScatteredLock { path, file, held: wanted }
 }
 
 pub fn ScatteredLock.is_in_force(self) -> Bool { leads_to(@path, @file) }
 
-// Joins each stretch to the one before, along with the depths between, wherever all of that is
-// free.
-fn bridged(file: io.File, wanted: [Stretch]) -> List<Stretch> {
-  claim if succeeds {
-    every stretch in wanted { result.any(range => range.covers(stretch)) }
-  }
+// Locks the depths between two stretches if they're free, so that the kernel makes one lock of the
+// three.
+fn bridge(file: io.File, upper: Stretch, lower: Stretch) {
+  claim before Disk.lock(_, _, _, mode) { mode is :exclusive }
 
-  var ranges = List<Stretch>()
-  for stretch in wanted {
-    if ranges.last() is some(last) and not is_taken(file, last.widened(stretch)) {
-      ranges[ranges.size - 1] = last.widened(stretch)
-    } else {
-      ranges.push(stretch)
-    }
-  }
-
-  ranges
-}
-
-fn is_taken(file: io.File, stretch: Stretch) -> Bool {
-  match Disk.is_locked(file.handle, stretch.top.units, stretch.centimeters()) {
-    :locked => true
-    :unlocked => false
+  gap = Stretch.between(upper.bottom, lower.top) else return
+  match Disk.lock(file.handle, gap.top.units, gap.centimeters(), :exclusive) {
+    :done | :failed(:busy) => {}
     :failed(reason) => fail file.error(reason)
   }
 }

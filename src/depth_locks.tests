@@ -63,7 +63,8 @@ test "a scattered lock has just its own stretches, unless there are very many" {
   count = each(many_locks, many_locks + 1)
   _ann = hold(5, 6)
   _rename = ScatteredLock.acquire("locks", stripes(count))
-  expect Disk.lock.calls.size == 1 + if count == many_locks { count } else { 2 }
+  breaks = stripes(count).count(stripe => is_free(stripe.bottom, stripe.bottom + 0.01))
+  expect breaks == if count == many_locks { count - 1 } else { 1 }
   expect stripes(count).all(stripe => not is_free(stripe.top, stripe.top + 0.01))
   expect is_free(7, 8) == (count == many_locks) and is_free(2001, deepest)
 }

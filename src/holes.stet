@@ -3,7 +3,6 @@ import file_details
 import io
 import system { Stat }
 import ./depth_locks { ScatteredLock }
-import ./depths { Stretch }
 import ./drafts { Draft }
 import ./fields { Field }
 import ./log_format
@@ -187,7 +186,7 @@ pub fn Hole.add_fields(self, names: [Field]) -> CoreLog {
 }
 
 // The log has changed since a rename worked out which depths to hold.
-pub data NeedsOtherDepths { needed: List<Stretch> }
+pub data NeedsOtherDepths {}
 
 // Renames a rock in the log as it is now, if `lock` has the depths for that, and returns how many
 // intervals it changed. It takes its turn with the saves, and replaces the file in one step.
@@ -223,8 +222,7 @@ pub fn Hole.rename(self, from: Label, to: Label, lock: ScatteredLock) -> Size {
     bytes = saved else fail io.error(@log_file(), :missing)
     log = log_format.decode(bytes)
     if not lock.is_in_force() { fail io.error(@lock_file(), :changed) }
-    needed = territory.needed_to_rename(log, from)
-    if needed != lock.held { fail NeedsOtherDepths { needed } }
+    if territory.needed_to_rename(log, from) != lock.held { fail NeedsOtherDepths {} }
 
     count = log.entries.count(entry => entry.is_rock(from))
     log_format.encode(log.renamed(from, to))

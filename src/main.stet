@@ -15,6 +15,7 @@ import ./prompt { Ending }
 import ./renames { NothingToRename }
 import ./roster { NoSeat, Seat }
 import ./sessions { Blocked, Session }
+import ./territory
 
 // Every edit goes through the method that locks its depths and reads the log again.
 claim never uses Draft.apply except [Session.make]
@@ -22,10 +23,14 @@ claim never uses Draft.apply except [Session.make]
 // And every edit is made inside the function that lists those that are left.
 claim never uses Session.make except [prompt.converse]
 
-// Nobody waits for depths. After a refusal no lock is tried until another line has been read, and
-// the only sleeps are for a turn at writing the log.
+// Nobody waits for depths. After a refusal no lock is tried until another line has been read, or
+// a rename has found that it no longer needs those depths. The only sleeps are for a turn at
+// writing the log.
 claim before depth_locks.lock_bytes(_, _) {
-  after depth_locks.lock_bytes(_, _) failed _ { io.read_stdin_line returned _ }
+  after depth_locks.lock_bytes(_, refused) failed _ {
+    io.read_stdin_line returned _
+      or any territory.needed_to_rename returned needed { not needed.has(refused) }
+  }
 }
 
 claim never uses Timer except [io.update, io.save_new]
@@ -51,6 +56,7 @@ claim never uses files except [
   Hole.set_up,
   io.open_to_write,
   depth_locks.lock_bytes,
+  depth_locks.bridge,
   DepthLock.narrow,
   Seat.occupy,
   Seat.post,

@@ -2,8 +2,10 @@
 // depths as a session would, and keeps to the same rules.
 import ./depth_locks { ScatteredLock, Taken }
 import ./holes { Hole, NeedsOtherDepths }
+import ./log_format
 import ./logs { Label, Name, label_from }
 import ./sessions
+import ./snapshots { Snapshot }
 import ./territory
 
 pub type NothingToRename = no_such_rock(Label) | same_name(Label)
@@ -37,21 +39,26 @@ pub fn rename(hole: Hole, old_name: Name, new_name: Name) -> Size {
   }
 
   (from, to) = (label_from(old_name), label_from(new_name))
-  var needed = territory.needed_to_rename(hole.read_log(), from)
-  if to == from { fail NothingToRename.same_name(from) }
 
   // It only goes around again if somebody has changed the log meanwhile.
   loop {
-    if needed.is_empty() { fail NothingToRename.no_such_rock(from) }
-    lock = ScatteredLock.acquire(hole.lock_file(), needed) catch Taken(taken) {
-      fail sessions.blocked(hole, taken.wanted, none)
+    invariant after depth_locks.lock_bytes(_, refused) failed _ {
+      any territory.needed_to_rename returned found { not found.has(refused) }
     }
 
-    count = hole.rename(from, to, lock) catch NeedsOtherDepths(other) {
-      needed = other.needed
+    var source = Snapshot.of(hole.log_file())
+    needed = territory.needed_to_rename(log_format.decode(source.bytes), from)
+    if to == from { fail NothingToRename.same_name(from) }
+    if needed.is_empty() { fail NothingToRename.no_such_rock(from) }
+
+    lock = ScatteredLock.acquire(hole.lock_file(), needed) catch Taken(taken) {
+      // Whoever holds those depths may have just saved them as another rock.
+      is_still_needed =
+        source.is_current() or territory.needed_to_rename(hole.read_log(), from).has(taken.wanted)
+      if is_still_needed { fail sessions.blocked(hole, taken.wanted, none) }
       continue
     }
 
-    return count
+    return hole.rename(from, to, lock) catch NeedsOtherDepths(_) { continue }
   }
 }

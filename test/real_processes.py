@@ -225,6 +225,20 @@ def a_change_by_hand_is_noticed_even_if_it_keeps_the_size_and_the_time():
     ann.kill()
 
 
+def sessions_that_come_and_go_between_its_intervals_never_refuse_a_large_rename():
+    os.mkdir("stripes")
+    with open("stripes/log.csv", "w") as log:
+        log.write("kind,from,to,label\n")
+        log.writelines(f"rock,{n},{n + 1},{'clay' if n % 2 else 'r0'}\n" for n in range(2002))
+    output("init", "stripes")
+
+    with ThreadPoolExecutor(1) as pool:
+        renames = pool.submit(lambda: {output("rename", "stripes", f"r{n}", f"r{n + 1}") for n in range(200)})
+        while not renames.done():
+            run("edit", "stripes", 1, 2)
+    assert renames.result() == {"renamed 1001 intervals\n"}
+
+
 signal.alarm(120)  # If anything waits forever, this fails the test.
 a_centimeter_is_a_byte()
 another_programs_lock_is_respected()
@@ -238,3 +252,4 @@ a_closed_output_lists_the_edit_that_it_couldnt_answer()
 a_long_list_is_whole_and_can_be_replayed()
 a_log_thats_a_named_pipe_is_refused()
 a_change_by_hand_is_noticed_even_if_it_keeps_the_size_and_the_time()
+sessions_that_come_and_go_between_its_intervals_never_refuse_a_large_rename()
