@@ -42,10 +42,6 @@ pub fn rename(hole: Hole, old_name: Name, new_name: Name) -> Size {
 
   // It only goes around again if somebody has changed the log meanwhile.
   loop {
-    invariant after depth_locks.lock_bytes(_, refused) failed _ {
-      any territory.needed_to_rename returned found { not found.has(refused) }
-    }
-
     var source = Snapshot.of(hole.log_file())
     needed = territory.needed_to_rename(log_format.decode(source.bytes), from)
     if to == from { fail NothingToRename.same_name(from) }

@@ -208,6 +208,7 @@ fn Session.widen_to_make(edit self, action: Edit, line: Str) {
   claim keeps_doubt(old self, self)
 
   loop {
+    invariant @lock.held.covers(old @lock.held) and @draft.stays_within(old @lock.held)
     invariant keeps_edits(old @draft, @draft)
     invariant keeps_lines(old self, self)
     invariant keeps_doubt(old self, self)
@@ -254,6 +255,7 @@ pub fn Session.widen(edit self, more: Stretch) {
   claim @lock.held == if fails { old @lock.held } else { (old @lock.held).widened(more) }
   claim keeps_edits(old @draft, @draft)
   claim keeps_lines(old self, self)
+  claim before Seat.post(_, _) { last DepthLock.is_in_force returned true }
 
   @require_lock()
   held = @lock.held
@@ -286,6 +288,8 @@ fn Session.require_hole(self) {
 }
 
 fn Session.require_lock(self) {
+  claim if succeeds { last DepthLock.is_in_force returned true }
+
   @require_hole()
   if not @lock.is_in_force() { fail Refusal.lock_lost }
 }
@@ -293,6 +297,7 @@ fn Session.require_lock(self) {
 fn Session.grow_to(edit self, wider: Stretch) {
   require wider.covers(@lock.held)
 
+  claim @lock.held == if succeeds { wider } else { old @lock.held }
   claim if depth_locks.lock_bytes failed Taken { .. } { fails Blocked }
 
   @lock.widen(wider) catch Taken(_) { fail blocked(@hole, wider, @seat.card) }
@@ -378,6 +383,9 @@ fn Session.start_from(edit self, take saved: CoreLog) {
 pub fn Session.catch_up(edit self) {
   claim keeps_edits(old @draft, @draft)
   claim keeps_lines(old self, self)
+  claim every held: Stretch {
+    if (old @draft).stays_within(held) { @draft.stays_within(held) }
+  }
 
   // The draft's base is the log in a file that has just been read, or just been found unchanged.
   claim if succeeds {
