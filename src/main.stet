@@ -33,6 +33,7 @@ claim before depth_locks.lock_bytes(_, _) {
   }
 }
 
+claim never uses territory.needed_to_rename except [renames.rename]
 claim never uses Timer except [io.update, io.save_new]
 
 // Nor does anybody wait on a named pipe. Apart from std's saves, which refuse one, a file is only
