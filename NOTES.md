@@ -52,7 +52,7 @@ None.
 - A save that fails as it writes then looks at the log. It says that the edits may have been saved unless it sees none of them there. `revert` doesn't take them out, and the next edit takes them off the list if it finds them saved.
 - If log.csv is changed by hand under an unsaved edit, that session can't edit or save until it's changed back, or the session reverts. That covers the entries that the edit replaces or removes, a new entry in the way of one that it adds, a new sample over rock that it changes, and a new interval against a boundary that it moves. A value is part of its entry. Removing or renaming a column in which an unsaved entry has a value counts too. Other changes are merged.
 - A session notices a change to log.csv at its next edit. If the change leaves the file's size and all of its times alone, as a write through a memory mapping can, a script may first run on for 10 ms. A save always sees it.
-- A value changed by hand on a sample over edited rock, or on the interval beyond a boundary that the edit removes, is another entry's value, and merges. Changing that entry's label or depths is a conflict.
+- A value changed by hand on a sample over edited rock, or on the interval beyond a boundary that the edit removes, is another entry's value, and merges. Changing that entry's label or depths is a conflict only if it then still lies over that rock, or against that boundary. With rock 0-10 relabeled, changing a sample from 8-12 to 8-13 is a conflict, but changing it to 11-12 merges.
 - For rule 9, removing or renaming a column is a change to everybody's depths. So a listed line that names the column is refused when it's typed again, even if a later line cleared its value.
 - A field's name is one word, with no kind of space and no control characters. Case matters, and no two columns share a name.
 - A value is any text without control characters, and is kept exactly. A cell that's empty or only white space is no value, and is saved empty. As in a label, line separators and marks that change the direction of text count as control characters.

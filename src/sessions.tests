@@ -88,6 +88,21 @@ test "a change that was made by hand is merged, or else the save is refused" wit
   })
 }
 
+test "a sample that's moved by hand is only a conflict if it still lies over the edited rock"
+    with scenarios {
+  with_hole(() => {
+    write_file("h/log.csv", "{first_log}sample,8,12,S1\n")
+    ann = start_session("0 12")
+    expect ask(ann, "relabel 5 grit") == ""
+    write_file("h/log.csv", "{first_log}sample,8,13,S1\n")
+    expect ask(ann, "save").contains("sample 8.00-13.00 S1 was changed in the saved log")
+
+    write_file("h/log.csv", "{first_log}sample,11,12,S1\n")
+    expect ask(ann, "save") == "saved"
+    expect saved()[0] == "rock 0.00 10.00 grit" and saved()[4] == "sample 11.00 12.00 S1"
+  })
+}
+
 test "a removal isn't called saved when its entry was only changed by hand" with scenarios {
   with_hole(() => {
     (line, was, now, entry) = each(
