@@ -89,3 +89,65 @@ test "a stretch that's empty or upside down is a usage error" with scenarios {
     expect result.exit_code == 2 and result.stderr.contains("has to be above")
   })
 }
+
+test "a log that's imported out of order is edited beside its gaps, and charted" with scenarios {
+  with_hole(() => {
+    imported = """
+      kind,from,to,label
+      sample,42,44,S2
+      rock,40,50,granite
+      rock,0,10,clay
+      rock,20,30,sand
+      sample,8,12,S1
+      rock,10,20,basalt
+
+      """
+
+    write_file("DH6/log.csv", imported)
+    expect run_command("init DH6") == CommandResult {}
+
+    first = "move 30 29\nsave\nnarrow 20 29\nremove 25\nsave\nquit\n"
+    expect run_command("edit DH6 20 30", input: first) == CommandResult {
+      stdout: "holding 20.00-30.00\nholding 20.00-30.01\nsaved\n"
+        + "holding 20.00-29.00\nholding 10.00-29.01\nsaved\n",
+    }
+
+    second = "unsample 42\nnarrow 42 43\nquit\nsplit 43.005\nunsaved\nsave\nquit\n"
+    expect run_command("edit DH6 42 43 --keep-going", input: second) == CommandResult {
+      exit_code: 1,
+      stdout: "holding 42.00-43.00\nholding 42.00-44.00\nunsample 42\nsaved\n",
+      stderr: "corelog: there are unsaved edits; save or revert them first\n".repeat(2)
+        + "corelog: 43.005 isn't a depth in meters, to the centimeter\n",
+    }
+
+    expect run_command("who DH6") == CommandResult { stdout: "nothing is claimed\n" }
+    expect run_command("fields DH6 colour label") == CommandResult {
+      exit_code: 2,
+      stderr: "corelog: label is a column of every log, and can't be a field\n",
+    }
+
+    expect run_command("fields DH6") == CommandResult { stdout: "no fields\n" }
+    expect run_command("chart DH6 --from 9 --to 45 --rows 4") == CommandResult {
+      stdout: """
+        depth  core        rock       sample  claim
+         9.00  |........|  clay       # S1
+        10.00  |--------|  basalt     #
+        12.00  |--------|
+        20.00              << GAP >>
+
+        40.00  |vvvvvvvv|  granite
+        45.00
+        20.00 m of 9.00-45.00 isn't logged
+
+        """,
+    }
+  })
+}
+
+test "init refuses a log whose intervals overlap by a centimeter" with scenarios {
+  with_hole(() => {
+    write_file("DH7/log.csv", "kind,from,to,label\nrock,0,10.01,clay\nrock,10,20,basalt\n")
+    result = run_command("init DH7")
+    expect result.exit_code == 2 and result.stdout == "" and result.stderr.contains("overlaps")
+  })
+}
