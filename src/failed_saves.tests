@@ -1,6 +1,8 @@
 // What's said of a save that fails, with the real main on a simulated machine.
+import io
 import sim
 import server/scenarios { main_host, read_file, run_command, set_disk_fault, write_file }
+import ./holes { TurnFailed }
 import ./scenes { ask, first_log, saved, start_session, with_hole }
 
 const warning = "may have been saved, so look at the log before typing them again"
@@ -118,4 +120,12 @@ test "a later save that's refused doesn't warn, or take the warning back" with s
     ann.close_input()
     expect ann.wait_for_exit(1s) == 2 and ann.stderr().ends_with("{warned_and_dropped}remove 5\n")
   })
+}
+
+test "a busy save only says that nothing was saved if that's certain" {
+  busy = TurnFailed { cause: io.error("h/log.csv", :busy), was_writing: true }
+  expect "{busy}" == "another save has been stuck for 10s, so nothing was saved"
+
+  in_doubt = TurnFailed { ..busy, may_be_saved: true }
+  expect in_doubt.is_busy() and "{in_doubt}" == "{busy.cause}; the edits {warning}"
 }

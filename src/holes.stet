@@ -3,9 +3,9 @@ import file_details
 import io
 import system { Stat }
 import ./depth_locks { ScatteredLock }
-import ./drafts { Draft }
+import ./drafts { Conflict, Draft }
 import ./fields { Field }
-import ./log_format
+import ./log_format { Damaged }
 import ./logs { CoreLog, Label }
 import ./territory
 
@@ -81,28 +81,36 @@ pub fn read_file(path: Path) -> List<u8> {
 // A save takes milliseconds, so a turn that lasts this long belongs to a process that's stopped.
 const save_patience = 10s
 
-pub data SaveIsBusy {}
-
-pub SaveIsBusy is Shown {
-  fn text(self) -> Text {
-    "another save has been stuck for {save_patience}, so nothing was saved"
-  }
+// A turn at the log didn't come in time, or met a disk error.
+pub data TurnFailed {
+  cause: io.Error,
+  was_writing: Bool,  // whether it got as far as having a new log to write
+  // whether a save's edits are in the log all the same, or else the log can't be read to find out
+  may_be_saved: Bool = false,
 }
 
-// A save failed, but its edits are in the log, or else the log can't be read to find out.
-pub data MayBeSaved { cause: io.Error }
+pub fn TurnFailed.is_busy(self) -> Bool { @cause.reason is :busy }
 
 pub const look_first = "may have been saved, so look at the log before typing them again"
 
-pub MayBeSaved is Shown {
-  fn text(self) -> Text { "{@cause}; the edits {look_first}" }
+pub TurnFailed is Shown {
+  fn text(self) -> Text {
+    if @may_be_saved {
+      "{@cause}; the edits {look_first}"
+    } else if @is_busy() {
+      "another save has been stuck for {save_patience}, so nothing was saved"
+    } else {
+      "{@cause}"
+    }
+  }
 }
 
-// Merges the draft into the log as it is now, and returns the result. Saves take turns, and each
-// replaces the file in one step.
-pub fn Hole.save(self, draft: Draft) -> CoreLog {
+// Waits for a turn at the log, and replaces it in one step with what `revise` makes of it. If
+// that's none, the file is left alone. Returns the log as it is then. `revise` is called again if
+// the file is changed by hand meanwhile.
+fn Hole.take_turn<E>(self, revise: fn(CoreLog) -> CoreLog? fails E | io.Error) -> CoreLog {
   // The one write is an update of the log, and it has finished when this returns.
-  claim never uses files except [io.update, Hole.read_log]
+  claim never uses files except [io.update, revise]
   claim io.update.calls.size == 1
   claim before io.update(path, _, _, _) { path == @log_file() }
   claim if succeeds { io.update returned _ }
@@ -111,41 +119,66 @@ pub fn Hole.save(self, draft: Draft) -> CoreLog {
   claim never uses Timer except [io.update]
   claim before io.update(_, _, wait, _) { wait <= 10s }
 
-  // The file may be read again if it changes, and the result is the merge that was written.
+  claim if fails TurnFailed(turn) and not turn.was_writing { log_format.encode never called }
+
+  var log = CoreLog.new(), was_writing = false
+  io.update(@log_file(), wait: save_patience, saved => {
+    // What's written is the revision of the very bytes that it replaces, or else those bytes.
+    claim before log_format.decode(decoded) { saved is some(found) and decoded == found }
+    claim if succeeds {
+      last log_format.decode returned current
+        and ((last log_format.encode(log) returned encoded and result == encoded)
+          or (log_format.encode never called
+            and log == current
+            and saved is some(found)
+            and result == found))
+    }
+
+    bytes = saved else fail io.error(@log_file(), :missing)
+    log = log_format.decode(bytes)
+    log = revise(log) else return copy bytes
+    was_writing = true
+    log_format.encode(log)
+  }) catch io.Error(cause) {
+    fail TurnFailed { cause, was_writing }
+  }
+
+  log
+}
+
+// Merges the draft into the log as it is now, and returns the result.
+pub fn Hole.save(self, draft: Draft) -> CoreLog fails TurnFailed | Damaged | Conflict {
+  claim never uses files except [Hole.take_turn, Hole.read_log]
+  claim never uses Timer except [Hole.take_turn]
+  claim Hole.take_turn.calls.size == 1
+  claim if succeeds { Hole.take_turn returned _ }
+
+  // What's written is the merge with the very log that it replaces, and that's the result.
+  claim before log_format.encode(written) {
+    last log_format.decode returned found and written == draft.merged_into(found)
+  }
+
   claim if succeeds {
     last log_format.decode returned found and result == draft.merged_into(found)
   }
 
+  claim if succeeds {
+    after log_format.decode(_) returned _ { log_format.encode returned _ }
+  }
+
   // Once the new log may have been written, a disk error only passes for a plain failure if the log
   // has then been seen to lack the edits.
-  claim if draft.has_edits() and (fails io.Error or fails SaveIsBusy) {
+  claim if draft.has_edits() and fails TurnFailed(turn) and not turn.may_be_saved {
     after log_format.encode(_) returned _ {
       last Hole.read_log returned log and not draft.shows_in(log)
     }
   }
 
-  claim if fails MayBeSaved(_) { draft.has_edits() }
+  claim if fails TurnFailed(turn) and turn.may_be_saved { draft.has_edits() }
 
-  var merged = CoreLog.new(), is_merged = false
-  io.update(@log_file(), wait: save_patience, saved => {
-    // What's written is the merge with the very bytes that it replaces.
-    claim if succeeds {
-      saved is some(found)
-        and merged == draft.merged_into(log_format.decode(found))
-        and result == log_format.encode(merged)
-    }
-
-    bytes = saved else fail io.error(@log_file(), :missing)
-    merged = draft.merged_into(log_format.decode(bytes))
-    is_merged = true
-    log_format.encode(merged)
-  }) catch io.Error(cause) {
-    if is_merged and @may_have_edits_of(draft) { fail MayBeSaved { cause } }
-    if cause.reason is :busy { fail SaveIsBusy {} }
-    fail cause
+  @take_turn(current => draft.merged_into(current)) catch TurnFailed(turn) {
+    fail TurnFailed { ..turn, may_be_saved: turn.was_writing and @may_have_edits_of(draft) }
   }
-
-  merged
 }
 
 fn Hole.may_have_edits_of(self, draft: Draft) -> Bool {
@@ -153,82 +186,66 @@ fn Hole.may_have_edits_of(self, draft: Draft) -> Bool {
   draft.shows_in(log)
 }
 
-// Adds an empty column for each new name, and returns the log as it is then. It takes its turn with
-// the saves, so neither undoes the other.
+// Adds an empty column for each new name, and returns the log as it is then.
 pub fn Hole.add_fields(self, names: [Field]) -> CoreLog {
-  claim never uses files except [io.update]
-  claim io.update.calls.size == 1
-  claim before io.update(path, _, wait, _) { path == @log_file() and wait <= 10s }
-  claim if succeeds { io.update returned _ }
+  claim never uses files except [Hole.take_turn]
+  claim Hole.take_turn.calls.size == 1
+  claim if succeeds { Hole.take_turn returned _ }
+
+  // What's written is the very log that it replaces, with those fields.
+  claim before log_format.encode(written) {
+    last log_format.decode returned found and written == found.with_fields(names)
+  }
+
   claim if succeeds {
     last log_format.decode returned found and result == found.with_fields(names)
   }
 
-  var log = CoreLog.new()
-  io.update(@log_file(), wait: save_patience, saved => {
-    // What's written is the very log that it replaces, with those fields.
-    claim if succeeds {
-      saved is some(found)
-        and log == log_format.decode(found).with_fields(names)
-        and (result == log_format.encode(log)
-          or (result == found and log == log_format.decode(found)))
-    }
-
-    bytes = saved else fail io.error(@log_file(), :missing)
-    current = log_format.decode(bytes)
+  @take_turn(current => {
     log = current.with_fields(names)
-    if log.fields == current.fields { copy bytes } else { log_format.encode(log) }
-  }) catch io.Error { reason: :busy, .. } {
-    fail SaveIsBusy {}
-  }
-
-  log
+    if log.fields == current.fields { none } else { log }
+  })
 }
 
 // The log has changed since a rename worked out which depths to hold.
 pub data NeedsOtherDepths {}
 
 // Renames a rock in the log as it is now, if `lock` has the depths for that, and returns how many
-// intervals it changed. It takes its turn with the saves, and replaces the file in one step.
+// intervals it changed.
 pub fn Hole.rename(self, from: Label, to: Label, lock: ScatteredLock) -> Size {
-  claim never uses files except [io.update, ScatteredLock.is_in_force]
-  claim io.update.calls.size == 1
-  claim before io.update(path, _, wait, _) { path == @log_file() and wait <= 10s }
-  claim if succeeds { io.update returned _ }
+  claim never uses files except [Hole.take_turn, ScatteredLock.is_in_force]
+  claim Hole.take_turn.calls.size == 1
+  claim if succeeds { Hole.take_turn returned _ }
   claim if succeeds {
     last log_format.decode returned found
       and result == found.entries.count(entry => entry.kind is :rock and entry.label == from)
   }
 
-  var count: Size = 0
-  io.update(@log_file(), wait: save_patience, saved => {
-    // What's written is the very log that it replaces, with that rock renamed.
-    claim if succeeds {
-      saved is some(found)
-        and result == log_format.encode(log_format.decode(found).renamed(from, to))
-    }
-
-    // Nobody else holds anything that it changes, or any of a sample over that.
-    claim if succeeds {
-      last ScatteredLock.is_in_force returned true
-        and saved is some(found)
-        and territory.permits_in_place(
-          lock.held,
-          log_format.decode(found),
-          log_format.decode(found).renamed(from, to),
-        )
-    }
-
-    bytes = saved else fail io.error(@log_file(), :missing)
-    log = log_format.decode(bytes)
-    if not lock.is_in_force() { fail io.error(@lock_file(), :changed) }
-    if territory.needed_to_rename(log, from) != lock.held { fail NeedsOtherDepths {} }
-
-    count = log.entries.count(entry => entry.is_rock(from))
-    log_format.encode(log.renamed(from, to))
-  }) catch io.Error { reason: :busy, .. } {
-    fail SaveIsBusy {}
+  // What's written is the very log that it replaces, with that rock renamed.
+  claim before log_format.encode(written) {
+    last log_format.decode returned found and written == found.renamed(from, to)
   }
+
+  claim if succeeds {
+    after log_format.decode(_) returned _ { log_format.encode returned _ }
+  }
+
+  // Nobody else holds anything that it changes, or any of a sample over that.
+  claim before log_format.encode(written) {
+    last log_format.decode returned found
+      and territory.permits_in_place(lock.held, found, written)
+      and last ScatteredLock.is_in_force returned true
+      and after log_format.decode(_) returned _ { ScatteredLock.is_in_force returned true }
+  }
+
+  var count: Size = 0
+  _ = @take_turn(current => {
+    if not lock.is_in_force() { fail io.error(@lock_file(), :changed) }
+    if territory.needed_to_rename(current, from) != lock.held { fail NeedsOtherDepths {} }
+
+    count = current.entries.count(entry => entry.is_rock(from))
+    current.renamed(from, to)
+  })
 
   count
 }

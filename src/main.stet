@@ -8,7 +8,7 @@ import ./depth_locks { DepthLock }
 import ./depths { Depth, Stretch }
 import ./drafts { Draft }
 import ./fields { Field, field_named, find_field }
-import ./holes { Hole, SaveIsBusy }
+import ./holes { Hole, TurnFailed }
 import ./listings
 import ./logs { Name }
 import ./prompt { Ending }
@@ -151,7 +151,8 @@ pub fn main() -> u8 {
   command = cli.read<Command>("corelog") catch e { return cli.report(e) }
   ending = run(command) catch e {
     match e {
-      Blocked(_) | NoSeat(_) | SaveIsBusy(_) => prompt.report(:busy, "{e}")
+      Blocked(_) | NoSeat(_) => prompt.report(:busy, "{e}")
+      TurnFailed(turn) if turn.is_busy() => prompt.report(:busy, "{e}")
       NothingToRename(_) => prompt.report(:refused, "{e}")
       else => prompt.report(:file_trouble, "{e}")
     }

@@ -5,7 +5,7 @@ import tasks
 import unix { Stderr, Terminal }
 import ./charts
 import ./depth_locks { DepthLock }
-import ./holes { MayBeSaved, SaveIsBusy }
+import ./holes { TurnFailed }
 import ./listings
 import ./log_format { Damaged }
 import ./logs
@@ -77,10 +77,9 @@ fn answer_lines(edit session: Session, keep_going: Bool) -> Ending {
       // A line that a signal cut short wasn't refused.
       if tasks.is_canceled() { break }
       ending = match e {
-        io.Error(_) | Damaged(_) => report(:file_trouble, "{e}")
-        MayBeSaved(doubt) =>
-          report(if doubt.cause.reason is :busy { :busy } else { :file_trouble }, "{e}")
-        Blocked(_) | SaveIsBusy(_) => report(:busy, "{e}")
+        Blocked(_) => report(:busy, "{e}")
+        TurnFailed(turn) if turn.is_busy() => report(:busy, "{e}")
+        TurnFailed(_) | io.Error(_) | Damaged(_) => report(:file_trouble, "{e}")
         else => report(:refused, "{e}")
       }
 

@@ -5,7 +5,7 @@ import ./depth_locks { DepthLock, Taken }
 import ./depths { Stretch }
 import ./drafts { Draft }
 import ./edits { Edit }
-import ./holes { Hole, MayBeSaved }
+import ./holes { Hole, TurnFailed }
 import ./log_format
 import ./logs { CoreLog, Entry, Name }
 import ./roster { Card, Seat }
@@ -321,7 +321,9 @@ pub fn Session.save(edit self) {
     @draft == old @draft and @unsaved_lines == old @unsaved_lines
   }
 
-  claim if Hole.save failed MayBeSaved { .. } { fails MayBeSaved and @may_be_saved }
+  claim if Hole.save failed TurnFailed { may_be_saved: true, .. } {
+    fails TurnFailed { may_be_saved: true, .. } and @may_be_saved
+  }
 
   // Its depths are locked in the file that others use, whichever that is by now.
   claim before Hole.save(_, _) {
@@ -349,9 +351,9 @@ pub fn Session.save(edit self) {
 
   // If the lock file was replaced, the same depths are held in the new one until this returns.
   _stand_in: DepthLock? = if @lock.is_in_force() { none } else { lock_depths(@hole, @lock.held) }
-  written = @hole.save(@draft) catch MayBeSaved(doubt) {
-    @may_be_saved = true
-    fail doubt
+  written = @hole.save(@draft) catch TurnFailed(turn) {
+    if turn.may_be_saved { @may_be_saved = true }
+    fail turn
   }
 
   @start_from(written)
