@@ -13,8 +13,8 @@ import ./listings
 import ./logs { Name }
 import ./prompt { Ending }
 import ./renames { NothingToRename }
-import ./roster { NoSeat, Seat }
-import ./sessions { Blocked, Session }
+import ./roster { Blocked, NoSeat, Seat }
+import ./sessions { Session }
 import ./territory
 
 // Every edit goes through the method that locks its depths and reads the log again.

@@ -11,6 +11,7 @@ import ./holes { Hole }
 import ./logs { Entry, Kind, Label }
 import ./renames
 import ./requests
+import ./roster
 import ./sessions { Session }
 
 with Fs, Disk, FileInfo, FileControl = FakeDisk.new()
@@ -314,7 +315,7 @@ test "sessions agree with a model that has a cell for each centimeter" (seed: u6
       expect as_runs(mine)
         == runs(model.live).filter(((_, run)) => held.has(run.top) and held.has(run.bottom - 1))
     } else {
-      open[who] = Session.open(hole, "somebody", wanted) catch sessions.Blocked(_) { none }
+      open[who] = Session.open(hole, "somebody", wanted) catch roster.Blocked(_) { none }
       expect (open[who] is not none) == model.hold(who, ends)
     }
 

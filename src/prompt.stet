@@ -10,8 +10,8 @@ import ./listings
 import ./log_format { Damaged }
 import ./logs
 import ./requests { Request }
-import ./roster
-import ./sessions { Blocked, Refusal, Session }
+import ./roster { Blocked }
+import ./sessions { Refusal, Session }
 
 pub table Ending | exit_code: u8 {
   done           | 0

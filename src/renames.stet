@@ -4,7 +4,7 @@ import ./depth_locks { ScatteredLock, Taken }
 import ./holes { Hole, NeedsOtherDepths }
 import ./log_format
 import ./logs { Label, Name, label_from }
-import ./sessions
+import ./roster
 import ./snapshots { Snapshot }
 import ./territory
 
@@ -34,7 +34,7 @@ pub fn rename(hole: Hole, old_name: Name, new_name: Name) -> Size {
   claim if succeeds { last Hole.rename returned count and result == count }
 
   // It's only refused a stretch that the log needed when it was last read.
-  claim before sessions.blocked(_, refused, _) {
+  claim before roster.blocked(_, refused, _) {
     last territory.needed_to_rename returned needed and needed.has(refused)
   }
 
@@ -51,7 +51,7 @@ pub fn rename(hole: Hole, old_name: Name, new_name: Name) -> Size {
       // Whoever holds those depths may have just saved them as another rock.
       is_still_needed =
         source.is_current() or territory.needed_to_rename(hole.read_log(), from).has(taken.wanted)
-      if is_still_needed { fail sessions.blocked(hole, taken.wanted, none) }
+      if is_still_needed { fail roster.blocked(hole, taken.wanted, none) }
       continue
     }
 

@@ -124,3 +124,22 @@ fn read_card(path: Path) -> Card? {
   text = bytes.utf8() else fail io.error(path, :not_utf8)
   json.decode<Card>(text) catch _ { fail io.error(path, :invalid) }
 }
+
+// Other sessions hold some of `wanted`.
+pub data Blocked { wanted: Stretch, holders: List<Card> }
+
+pub Blocked is Shown {
+  fn text(self) -> Text {
+    if @holders.is_empty() {
+      return "that needs {@wanted}, but somebody else holds some of it"
+    }
+
+    "that needs {@wanted}, but {@holders.map(card => "{card}").join(" and ")}"
+  }
+}
+
+pub fn blocked(hole: Hole, wanted: Stretch, own_card: Card?) -> Blocked {
+  // The refusal stands whether or not it can name anybody.
+  cards = active(hole) catch _ { [] }
+  Blocked { wanted, holders: cards.filter(card => card != own_card and card.held.overlaps(wanted)) }
+}

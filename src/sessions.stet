@@ -8,7 +8,7 @@ import ./edits { Edit }
 import ./holes { Hole, TurnFailed }
 import ./log_format
 import ./logs { CoreLog, Entry, Name }
-import ./roster { Card, Seat }
+import ./roster { Blocked, Card, Seat }
 import ./snapshots { Snapshot }
 import ./territory
 
@@ -102,27 +102,10 @@ pub Refusal is Shown {
   }
 }
 
-// Other sessions hold some of `wanted`.
-pub data Blocked { wanted: Stretch, holders: List<Card> }
-
-pub Blocked is Shown {
-  fn text(self) -> Text {
-    if @holders.is_empty() {
-      return "that needs {@wanted}, but somebody else holds some of it"
-    }
-
-    "that needs {@wanted}, but {@holders.map(card => "{card}").join(" and ")}"
-  }
-}
-
-pub fn blocked(hole: Hole, wanted: Stretch, own_card: Card?) -> Blocked {
-  // The refusal stands whether or not it can name anybody.
-  cards = roster.active(hole) catch _ { [] }
-  Blocked { wanted, holders: cards.filter(card => card != own_card and card.held.overlaps(wanted)) }
-}
-
 fn lock_depths(hole: Hole, wanted: Stretch) -> DepthLock {
-  DepthLock.acquire(hole.lock_file(), wanted) catch Taken(_) { fail blocked(hole, wanted, none) }
+  DepthLock.acquire(hole.lock_file(), wanted) catch Taken(_) {
+    fail roster.blocked(hole, wanted, none)
+  }
 }
 
 pub fn Session.open(hole: Hole, name: Name, wanted: Stretch) -> Session {
@@ -300,7 +283,7 @@ fn Session.grow_to(edit self, wider: Stretch) {
   claim @lock.held == if succeeds { wider } else { old @lock.held }
   claim if depth_locks.lock_bytes failed Taken { .. } { fails Blocked }
 
-  @lock.widen(wider) catch Taken(_) { fail blocked(@hole, wider, @seat.card) }
+  @lock.widen(wider) catch Taken(_) { fail roster.blocked(@hole, wider, @seat.card) }
 }
 
 fn Session.shrink_to(edit self, kept: Stretch) {
