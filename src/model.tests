@@ -345,7 +345,7 @@ test "sessions agree with a model that has a cell for each centimeter" (seed: u6
 
 // Others may have saved since the edits were made, and may hold the depths on either side.
 fn end_and_replay(hole: Hole, take session: Session) {
-  (held, lines) = (session.held(), copy session.unsaved_lines)
+  (held, lines) = (session.held(), copy session.unsaved.lines)
   wanted = session.draft.merged_into(hole.read_log())
   _ = take session
 

@@ -31,14 +31,14 @@ const failed_save_warning = "a save failed, but some of these edits {holes.look_
 pub fn converse(edit session: Session, keep_going: Bool) -> Ending {
   // However it ends, even by a failure, the edits that are left have been listed.
   claim if session.draft.has_edits() {
-    last Stderr.write(listed) returned _ and listed == listings.unsaved(session.unsaved_lines).bytes
+    last Stderr.write(listed) returned _ and listed == listings.unsaved(session.unsaved.lines).bytes
   }
 
   claim before Stderr.write(_) {
     last report(_, said) returned _ and said == "the unsaved edits were dropped"
   }
 
-  claim if session.draft.has_edits() and session.may_be_saved {
+  claim if session.draft.has_edits() and session.unsaved.may_be_saved {
     any report(_, said) returned _ { said == failed_save_warning }
   }
 
@@ -56,11 +56,11 @@ pub fn converse(edit session: Session, keep_going: Bool) -> Ending {
 
   if not session.draft.has_edits() { return ending }
 
-  if session.may_be_saved { _ = report(ending, failed_save_warning) }
+  if session.unsaved.may_be_saved { _ = report(ending, failed_save_warning) }
   dropped = report(:refused, "the unsaved edits were dropped")
 
   // If this fails, there's nowhere left to say so.
-  _ = Stderr.write(listings.unsaved(session.unsaved_lines))
+  _ = Stderr.write(listings.unsaved(session.unsaved.lines))
   if ending is :done { dropped } else { ending }
 }
 
@@ -159,7 +159,7 @@ fn answer(edit session: Session, line: [u8]) -> Bool {
       io.write_stdout(charts.draw(session.draft.log, cards, from, to, charts.usual_rows))
     }
     :who => io.write_stdout(listings.cards(session.cards()))
-    :unsaved => io.write_stdout(listings.unsaved(session.unsaved_lines))
+    :unsaved => io.write_stdout(listings.unsaved(session.unsaved.lines))
     :save => {
       session.save()
       say("saved")

@@ -11,6 +11,7 @@ import ./logs { CoreLog, Entry, Name }
 import ./roster { Blocked, Card, Seat }
 import ./snapshots { Snapshot }
 import ./territory
+import ./unsaved { UnsavedList }
 
 pub type Session {
   hole: Hole,
@@ -20,11 +21,9 @@ pub type Session {
   pub readonly draft: Draft,
   // the file that the draft's base was read from, or none after a save or a revert
   source: Snapshot?,
-  pub readonly unsaved_lines: List<Text> = [],  // the lines that made the draft's edits, in order
-  pub readonly may_be_saved: Bool = false,  // whether a failed save may have written some of those
+  pub readonly unsaved: UnsavedList = UnsavedList.new(),
 }
-  claim @unsaved_lines.is_empty() == not @draft.has_edits()
-  claim if @may_be_saved { @draft.has_edits() }
+  claim @unsaved.lines.is_empty() == not @draft.has_edits()
   claim if @source is some(source) { is_read_from(source, @hole, @draft.base) }
 
   // Whatever a save would add or remove lies in the depths that are locked. So do both sides of
@@ -57,13 +56,13 @@ spec fn keeps_edits(earlier: Draft, draft: Draft) -> Bool {
 
 // The list is as it was, with the same exception.
 spec fn keeps_lines(earlier: Session, session: Session) -> Bool {
-  session.unsaved_lines == earlier.unsaved_lines
-    or (session.unsaved_lines.is_empty() and is_found_saved(earlier.draft))
+  session.unsaved.lines == earlier.unsaved.lines
+    or (session.unsaved.lines.is_empty() and is_found_saved(earlier.draft))
 }
 
 // The line is at the end of the list, unless it cancels the others or moves nothing.
 spec fn adds_line(earlier: Session, session: Session, action: Edit, line: Str) -> Bool {
-  (had, has) = (earlier.unsaved_lines, session.unsaved_lines)
+  (had, has) = (earlier.unsaved.lines, session.unsaved.lines)
   has.is_empty()
     or has == had + [line]
     or (has == [line] and is_found_saved(earlier.draft))
@@ -71,9 +70,9 @@ spec fn adds_line(earlier: Session, session: Session, action: Edit, line: Str) -
 }
 
 spec fn keeps_doubt(earlier: Session, session: Session) -> Bool {
-  not earlier.may_be_saved
-    or session.may_be_saved
-    or session.unsaved_lines.is_empty()
+  not earlier.unsaved.may_be_saved
+    or session.unsaved.may_be_saved
+    or session.unsaved.lines.is_empty()
     or is_found_saved(earlier.draft)
 }
 
@@ -212,19 +211,18 @@ fn Session.accept(edit self, action: Edit, line: Str) {
   proved require @draft.is_ready_for(action, @lock.held)
 
   claim succeeds
-  claim @unsaved_lines.is_empty()
-    or @unsaved_lines == old @unsaved_lines + [line]
-    or (@unsaved_lines == old @unsaved_lines and is_idle_at_edge(action, @lock.held))
+  claim @unsaved.lines.is_empty()
+    or @unsaved.lines == old @unsaved.lines + [line]
+    or (@unsaved.lines == old @unsaved.lines and is_idle_at_edge(action, @lock.held))
 
   // A move that goes nowhere doesn't claim the gap beyond its boundary. If a neighbor logged rock
   // there, the same line would need their depths, and would stop a replay of the list.
   is_left_out = is_idle_at_edge(action, @lock.held) and @draft.has_edits()
   @draft.apply(action, @lock.held)
   if not @draft.has_edits() {
-    @unsaved_lines.clear()
-    @may_be_saved = false
+    @unsaved = UnsavedList.new()
   } else if not is_left_out {
-    @unsaved_lines.push(line)
+    @unsaved.add(line)
   }
 }
 
@@ -256,7 +254,7 @@ pub fn Session.widen(edit self, more: Stretch) {
 pub fn Session.narrow(edit self, kept: Stretch) {
   claim if (old @draft).has_edits() { fails Refusal.unsaved and @lock.held == old @lock.held }
   claim if succeeds { @lock.held == kept }
-  claim @draft == old @draft and @unsaved_lines == old @unsaved_lines
+  claim @draft == old @draft and @unsaved.lines == old @unsaved.lines
 
   if @draft.has_edits() { fail Refusal.unsaved }
   if not @lock.held.covers(kept) { fail Refusal.not_held(@lock.held) }
@@ -301,11 +299,11 @@ fn Session.post(edit self, held: Stretch) {
 pub fn Session.save(edit self) {
   claim @lock.held == old @lock.held
   claim if fails {
-    @draft == old @draft and @unsaved_lines == old @unsaved_lines
+    @draft == old @draft and @unsaved.lines == old @unsaved.lines
   }
 
   claim if Hole.save failed TurnFailed { may_be_saved: true, .. } {
-    fails TurnFailed { may_be_saved: true, .. } and @may_be_saved
+    fails TurnFailed { may_be_saved: true, .. } and @unsaved.may_be_saved
   }
 
   // Its depths are locked in the file that others use, whichever that is by now.
@@ -335,7 +333,7 @@ pub fn Session.save(edit self) {
   // If the lock file was replaced, the same depths are held in the new one until this returns.
   _stand_in: DepthLock? = if @lock.is_in_force() { none } else { lock_depths(@hole, @lock.held) }
   written = @hole.save(@draft) catch TurnFailed(turn) {
-    if turn.may_be_saved { @may_be_saved = true }
+    if turn.may_be_saved { @unsaved.cast_doubt() }
     fail turn
   }
 
@@ -361,8 +359,7 @@ fn Session.read_log(self) -> CoreLog {
 fn Session.start_from(edit self, take saved: CoreLog) {
   @draft = Draft.of(saved)
   @source = none
-  @unsaved_lines.clear()
-  @may_be_saved = false
+  @unsaved = UnsavedList.new()
 }
 
 pub fn Session.catch_up(edit self) {
@@ -386,8 +383,5 @@ pub fn Session.catch_up(edit self) {
   @source = source
 
   // The file may turn out to have the edits already.
-  if not @draft.has_edits() {
-    @unsaved_lines.clear()
-    @may_be_saved = false
-  }
+  if not @draft.has_edits() { @unsaved = UnsavedList.new() }
 }
