@@ -1,5 +1,4 @@
 // The folder that holds one drill hole's files.
-import file_details
 import io
 import system { Stat }
 import ./depth_locks { ScatteredLock }
@@ -7,6 +6,7 @@ import ./drafts { Conflict, Draft }
 import ./fields { Field }
 import ./log_format { Damaged }
 import ./logs { CoreLog, Label }
+import ./snapshots { Snapshot }
 import ./territory
 
 pub data Hole { folder: Path }
@@ -49,7 +49,7 @@ pub fn Hole.set_up(self) {
 
   io.make_folders(@cards_folder())
   if has_log {
-    _ = @read_log()
+    _ = @read()
   } else {
     empty = log_format.encode(CoreLog.new())
     io.save_new(@log_file(), empty, wait: save_patience) catch io.Error { reason: :exists, .. } {}
@@ -60,22 +60,20 @@ pub fn Hole.set_up(self) {
   _ = io.open_to_write(@lock_file())
 }
 
-pub fn Hole.read_log(self) -> CoreLog {
+// A log as it was read. Keep `source` to ask later whether the file has changed.
+pub data Reading { log: CoreLog, source: Snapshot }
+
+// This is the one way to read the log, apart from taking a turn to change it.
+pub fn Hole.read(self) -> Reading {
   claim if succeeds {
-    any read_file(path) returned bytes {
-      path == @log_file() and result == log_format.decode(bytes)
-    }
+    Snapshot.of returned result.source
+      and result.source.path == @log_file()
+      and log_format.decode(result.source.bytes) returns found
+      and found == result.log
   }
 
-  log_format.decode(read_file(@log_file()))
-}
-
-// This refuses a named pipe, where `io.read` would wait for a writer.
-pub fn read_file(path: Path) -> List<u8> {
-  claim before file_details.open_regular_file(opened) { opened == path }
-  claim if succeeds { last io.File.read_all returned bytes and result == bytes }
-
-  file_details.open_regular_file(path).read_all()
+  source = Snapshot.of(@log_file())
+  Reading { log: log_format.decode(source.bytes), source }
 }
 
 // A save takes milliseconds, so a turn that lasts this long belongs to a process that's stopped.
@@ -148,7 +146,7 @@ fn Hole.take_turn<E>(self, revise: fn(CoreLog) -> CoreLog? fails E | io.Error) -
 
 // Merges the draft into the log as it is now, and returns the result.
 pub fn Hole.save(self, draft: Draft) -> CoreLog fails TurnFailed | Damaged | Conflict {
-  claim never uses files except [Hole.take_turn, Hole.read_log]
+  claim never uses files except [Hole.take_turn, Hole.read]
   claim never uses Timer except [Hole.take_turn]
   claim Hole.take_turn.calls.size == 1
   claim if succeeds { Hole.take_turn returned _ }
@@ -170,7 +168,7 @@ pub fn Hole.save(self, draft: Draft) -> CoreLog fails TurnFailed | Damaged | Con
   // has then been seen to lack the edits.
   claim if draft.has_edits() and fails TurnFailed(turn) and not turn.may_be_saved {
     after log_format.encode(_) returned _ {
-      last Hole.read_log returned log and not draft.shows_in(log)
+      last Hole.read returned reading and not draft.shows_in(reading.log)
     }
   }
 
@@ -182,8 +180,8 @@ pub fn Hole.save(self, draft: Draft) -> CoreLog fails TurnFailed | Damaged | Con
 }
 
 fn Hole.may_have_edits_of(self, draft: Draft) -> Bool {
-  log = as_cleanup(() => @read_log()) catch _ { return draft.has_edits() }
-  draft.shows_in(log)
+  reading = as_cleanup(() => @read()) catch _ { return draft.has_edits() }
+  draft.shows_in(reading.log)
 }
 
 // Adds an empty column for each new name, and returns the log as it is then.

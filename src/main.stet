@@ -10,6 +10,7 @@ import ./drafts { Draft }
 import ./fields { Field, field_named, find_field }
 import ./holes { Hole, TurnFailed }
 import ./listings
+import ./log_format
 import ./logs { Name }
 import ./prompt { Ending }
 import ./renames { NothingToRename }
@@ -43,6 +44,9 @@ claim never uses Fs.read except [io.File.read_all, io.update, io.save, io.save_n
 claim before io.File.read_all(file, _) {
   any file_details.open_regular_file(_) returned opened { identical(opened, file) }
 }
+
+// The log is only taken in by `Hole.read`, or during a turn at changing it.
+claim never uses log_format.decode except [Hole.read, Hole.take_turn]
 
 // Only a session's save, adding fields or a rename replaces the log. The rest is for a new hole,
 // the locks and the cards. So only a narrowing unlocks depths.
@@ -105,12 +109,12 @@ fn run(command: Command) -> Ending {
     :init(folder) => Hole { folder: folder.path() }.set_up()
     :session(folder, editing) => return edit_hole(Hole { folder: folder.path() }, editing)
     :show(folder) => {
-      log = Hole { folder: folder.path() }.read_log()
+      log = Hole { folder: folder.path() }.read().log
       io.write_stdout(listings.entries(log.entries, log.fields))
     }
     :chart(folder, Charting { from, to, rows, by }) => {
       hole = Hole { folder: folder.path() }
-      log = hole.read_log()
+      log = hole.read().log
       field: Field? = if by is some(name) { find_field(log.fields, name) } else { none }
       io.write_stdout(charts.draw(log, roster.active(hole), from, to, rows, field))
     }
@@ -118,7 +122,7 @@ fn run(command: Command) -> Ending {
     :fields(folder, names) => {
       hole = Hole { folder: folder.path() }
       wanted = names.map(name => field_named(name))
-      log = if wanted.is_empty() { hole.read_log() } else { hole.add_fields(wanted) }
+      log = if wanted.is_empty() { hole.read().log } else { hole.add_fields(wanted) }
       io.write_stdout(listings.field_names(log.fields))
     }
     :rename(folder, Renaming { from, to }) => {

@@ -337,7 +337,7 @@ test "sessions agree with a model that has a cell for each centimeter" (seed: u6
       expect count == model.rename(from, to)
     }
 
-    log = hole.read_log()
+    log = hole.read().log
     expect as_runs(log.entries) == runs(model.saved)
     expect log.fields == field_names[..model.field_count]
   }
@@ -346,7 +346,7 @@ test "sessions agree with a model that has a cell for each centimeter" (seed: u6
 // Others may have saved since the edits were made, and may hold the depths on either side.
 fn end_and_replay(hole: Hole, take session: Session) {
   (held, lines) = (session.held(), copy session.unsaved.lines)
-  wanted = session.draft.merged_into(hole.read_log())
+  wanted = session.draft.merged_into(hole.read().log)
   _ = take session
 
   var next = Session.open(hole, "somebody", held)

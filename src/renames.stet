@@ -2,10 +2,8 @@
 // depths as a session would, and keeps to the same rules.
 import ./depth_locks { ScatteredLock, Taken }
 import ./holes { Hole, NeedsOtherDepths }
-import ./log_format
 import ./logs { Label, Name, label_from }
 import ./roster
-import ./snapshots { Snapshot }
 import ./territory
 
 pub type NothingToRename = no_such_rock(Label) | same_name(Label)
@@ -42,15 +40,15 @@ pub fn rename(hole: Hole, old_name: Name, new_name: Name) -> Size {
 
   // It only goes around again if somebody has changed the log meanwhile.
   loop {
-    var source = Snapshot.of(hole.log_file())
-    needed = territory.needed_to_rename(log_format.decode(source.bytes), from)
+    var reading = hole.read()
+    needed = territory.needed_to_rename(reading.log, from)
     if to == from { fail NothingToRename.same_name(from) }
     if needed.is_empty() { fail NothingToRename.no_such_rock(from) }
 
     lock = ScatteredLock.acquire(hole.lock_file(), needed) catch Taken(taken) {
       // Whoever holds those depths may have just saved them as another rock.
-      is_still_needed =
-        source.is_current() or territory.needed_to_rename(hole.read_log(), from).has(taken.wanted)
+      is_still_needed = reading.source.is_current()
+        or territory.needed_to_rename(hole.read().log, from).has(taken.wanted)
       if is_still_needed { fail roster.blocked(hole, taken.wanted, none) }
       continue
     }

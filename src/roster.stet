@@ -1,5 +1,6 @@
 // Who holds what. The kernel doesn't say whose a lock is, so each session takes a numbered seat and
 // keeps a card there. Cards are only for display, and never decide who may edit.
+import file_details
 import io
 import json { Json }
 import system { Disk }
@@ -120,9 +121,17 @@ fn seat_named(name: Str) -> u16? { u16.of(try name.parse_digits(10)) }
 
 // Returns none if the session has just ended, and the next one is taking its seat.
 fn read_card(path: Path) -> Card? {
-  bytes = holes.read_file(path) catch io.Error { reason: :missing, .. } { return none }
+  bytes = read_file(path) catch io.Error { reason: :missing, .. } { return none }
   text = bytes.utf8() else fail io.error(path, :not_utf8)
   json.decode<Card>(text) catch _ { fail io.error(path, :invalid) }
+}
+
+// This refuses a named pipe, where `io.read` would wait for a writer.
+fn read_file(path: Path) -> List<u8> {
+  claim before file_details.open_regular_file(opened) { opened == path }
+  claim if succeeds { last io.File.read_all returned bytes and result == bytes }
+
+  file_details.open_regular_file(path).read_all()
 }
 
 // Other sessions hold some of `wanted`.

@@ -5,7 +5,7 @@ import ./depth_locks { DepthLock, Taken }
 import ./depths { Stretch }
 import ./drafts { Draft }
 import ./edits { Edit }
-import ./holes { Hole, TurnFailed }
+import ./holes { Hole, Reading, TurnFailed }
 import ./log_format
 import ./logs { CoreLog, Entry, Name }
 import ./roster { Blocked, Card, Seat }
@@ -119,8 +119,8 @@ pub fn Session.open(hole: Hole, name: Name, wanted: Stretch) -> Session {
   // The log is read after the lock is taken, so it has all that the last holder saved.
   lock = lock_depths(hole, wanted)
   folder = hole.stat() else fail Refusal.hole_moved
-  source = Snapshot.of(hole.log_file())
-  draft = Draft.of(log_format.decode(source.bytes))
+  Reading { log, source } = hole.read()
+  draft = Draft.of(log)
   roster.require_seats(hole)
   Session { hole, folder, lock, seat: Seat.occupy(hole, name, wanted), draft, source }
 }
@@ -343,17 +343,15 @@ pub fn Session.save(edit self) {
 // A log that's a named pipe refuses this, and the edits are kept. After any other trouble with the
 // hole they go all the same, so that the session can quit.
 pub fn Session.revert(edit self) {
-  saved = @read_log() catch e {
+  saved = {
+    @require_hole()
+    @hole.read().log
+  } catch e {
     if e is not io.Error(io.Error { reason: :not_file, .. }) { @start_from(@draft.base) }
     fail e
   }
 
   @start_from(saved)
-}
-
-fn Session.read_log(self) -> CoreLog {
-  @require_hole()
-  @hole.read_log()
 }
 
 fn Session.start_from(edit self, take saved: CoreLog) {
@@ -378,8 +376,8 @@ pub fn Session.catch_up(edit self) {
 
   @require_hole()
   if edit @source is some(known) and known.is_current() { return }
-  source = Snapshot.of(@hole.log_file())
-  @draft.catch_up(log_format.decode(source.bytes))
+  Reading { log, source } = @hole.read()
+  @draft.catch_up(log)
   @source = source
 
   // The file may turn out to have the edits already.

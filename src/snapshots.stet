@@ -27,6 +27,7 @@ pub type Snapshot {
   trusted_until: MonotonicTime,
 }
 
+// This refuses a named pipe, where `io.read` would wait for a writer.
 pub fn Snapshot.of(path: Path) -> Snapshot {
   claim before file_details.open_regular_file(opened) { opened == path }
   claim if succeeds { result.path == path }
