@@ -2,9 +2,9 @@
 import csv
 import ./depths { Depth, Stretch }
 import ./fields { Field, Value, Values, field_named, fixed_columns }
-import ./logs { CoreLog, Entry, Kind, Name, label_from }
+import ./logs { CoreLog, Entry, Kind, WrittenLabel, label_from }
 
-data Row { kind: Kind, from: Depth, to: Depth, label: Name }
+data Row { kind: Kind, from: Depth, to: Depth, label: WrittenLabel }
 
 Row is csv.Csv { is_saved = true }
 

@@ -4,13 +4,15 @@ import ./fields { Field, Value, Values }
 
 pub type Kind = rock | sample
 
-// A person's name, or a label as somebody wrote it.
-pub type Name = Text
+pub type Printable = Text
   where not it.is_blank() and not it.chars.any(c => c.is_unsafe_to_print()),
     "can't be blank or have control characters"
 
+// A label as somebody wrote it, with any spacing.
+pub type WrittenLabel = Printable
+
 // A rock type or a sample's tag. It has only one spacing, so `==` says whether two are the same.
-pub type Label = Name where is_single_spaced(it)
+pub type Label = WrittenLabel where is_single_spaced(it)
 
 fn is_single_spaced(text: Str) -> Bool {
   not text.starts_with(" ") and not text.ends_with(" ") and not text.contains("  ")
@@ -18,7 +20,7 @@ fn is_single_spaced(text: Str) -> Bool {
 
 pub fn single_spaced(line: [u8]) -> Text { line.utf8_lossy().words().list().join(" ") }
 
-pub fn label_from(written: Name) -> Label {
+pub fn label_from(written: WrittenLabel) -> Label {
   if is_single_spaced(written) { return written }  // Nearly all are, and this is quicker.
   Label.of(single_spaced(written)) else panic("spacing leaves a label's words alone")
 }

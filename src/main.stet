@@ -11,10 +11,10 @@ import ./fields { Field, field_named, find_field }
 import ./holes { Hole, TurnFailed }
 import ./listings
 import ./log_format
-import ./logs { Name }
+import ./logs { WrittenLabel }
 import ./prompt { Ending }
 import ./renames { NothingToRename }
-import ./roster { Blocked, NoSeat, Seat }
+import ./roster { Blocked, NoSeat, PersonName, Seat }
 import ./sessions { Session }
 import ./territory
 
@@ -83,8 +83,8 @@ type Command =
 data Editing {
   from: Depth,
   to: Depth,
-  name: Name?,       // the name that others see, if it isn't $USER
-  keep_going: Bool,  // carry on after a refusal, even if the commands aren't typed at a terminal
+  name: PersonName?,  // the name that others see, if it isn't $USER
+  keep_going: Bool,   // carry on after a refusal, even if the commands aren't typed at a terminal
 } where from < to, "FROM has to be above TO"
 
 data Charting {
@@ -94,7 +94,7 @@ data Charting {
   by: Text?,  // a field whose values to draw in place of the rock types
 } where to is not some(bottom) or from < bottom, "--from has to be above --to"
 
-data Renaming { from: Name, to: Name }
+data Renaming { from: WrittenLabel, to: WrittenLabel }
 
 Command is cli.Cli { session as "edit" }
 Editing is cli.Cli { from as "FROM", to as "TO", name as "--as NAME" }
@@ -149,7 +149,7 @@ fn edit_hole(hole: Hole, editing: Editing) -> Ending {
   ending
 }
 
-fn login_name() -> Name? { Name.of("{try Env.get("USER")}") }
+fn login_name() -> PersonName? { PersonName.of("{try Env.get("USER")}") }
 
 pub fn main() -> u8 {
   command = cli.read<Command>("corelog") catch e { return cli.report(e) }

@@ -2,7 +2,7 @@
 // depths as a session would, and keeps to the same rules.
 import ./depth_locks { ScatteredLock, Taken }
 import ./holes { Hole, NeedsOtherDepths }
-import ./logs { Label, Name, label_from }
+import ./logs { Label, WrittenLabel, label_from }
 import ./roster
 import ./territory
 
@@ -18,7 +18,7 @@ pub NothingToRename is Shown {
 }
 
 // Returns how many intervals were renamed.
-pub fn rename(hole: Hole, old_name: Name, new_name: Name) -> Size {
+pub fn rename(hole: Hole, old_name: WrittenLabel, new_name: WrittenLabel) -> Size {
   // The log is only replaced under a lock in this hole's lock file, and by just these names.
   claim before ScatteredLock.acquire(path, _) { path == hole.lock_file() }
   claim before Hole.rename(target, was, now, lock) {

@@ -7,9 +7,12 @@ import system { Disk }
 import unix { Process }
 import ./depths { Stretch, deepest }
 import ./holes { Hole }
-import ./logs { Name }
+import ./logs { Printable }
 
-pub data Card { name: Name, pid: Int, held: Stretch }
+// A geologist's name, as others see it. It keeps its spacing.
+pub type PersonName = Printable
+
+pub data Card { name: PersonName, pid: Int, held: Stretch }
 
 pub Card is Json { is_saved = true }
 
@@ -43,7 +46,7 @@ fn card_file(hole: Hole, seat: u16) -> Path { "{hole.cards_folder()}/{seat}" }
 // `locks` is only kept to hold the seat.
 pub type Seat { locks: io.File, card_file: Path, pub readonly card: Card }
 
-pub fn Seat.occupy(hole: Hole, name: Name, held: Stretch) -> Seat {
+pub fn Seat.occupy(hole: Hole, name: PersonName, held: Stretch) -> Seat {
   claim never uses files except [io.open_to_write, try_lock, io.remove, Seat.post]
   claim before io.remove(path, _) {
     any seat: u16 { path == card_file(hole, seat) }

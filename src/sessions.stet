@@ -7,8 +7,8 @@ import ./drafts { Draft }
 import ./edits { Edit }
 import ./holes { Hole, Reading, TurnFailed }
 import ./log_format
-import ./logs { CoreLog, Entry, Name }
-import ./roster { Blocked, Card, Seat }
+import ./logs { CoreLog, Entry }
+import ./roster { Blocked, Card, PersonName, Seat }
 import ./snapshots { Snapshot }
 import ./territory
 import ./unsaved { UnsavedList }
@@ -107,7 +107,7 @@ fn lock_depths(hole: Hole, wanted: Stretch) -> DepthLock {
   }
 }
 
-pub fn Session.open(hole: Hole, name: Name, wanted: Stretch) -> Session {
+pub fn Session.open(hole: Hole, name: PersonName, wanted: Stretch) -> Session {
   claim never uses Timer
   claim depth_locks.lock_bytes.calls.size <= 1
   claim before DepthLock.acquire(path, _) { path == hole.lock_file() }
