@@ -156,18 +156,19 @@ pub fn Draft.apply(edit self, action: Edit, held: Stretch) {
   }
 
   change = action.change_to(@log)
-  @make(change)
+  @change_and_track(change)
 
   // `needed` speaks of the change's lists, and the rules of the two logs.
   proof territory.needed_is_enough(old @log, change, @log, held)
 }
 
-fn Draft.make(edit self, change: Change) {
+// Changes the log, and keeps `edited` in step with it.
+fn Draft.change_and_track(edit self, change: Change) {
   proved require change.fits(@log)
 
   claim succeeds and change.turns(old @log, @log) and @base == old @base
 
-  @log.make(change)
+  @log.change_entries(change)
   changed = change.removed + change.added
   for at, entry in changed {
     invariant every each: Entry {

@@ -76,7 +76,8 @@ pub fn Hole.read(self) -> Reading {
   Reading { log: log_format.decode(source.bytes), source }
 }
 
-// A save takes milliseconds, so a turn that lasts this long belongs to a process that's stopped.
+// How long anybody waits for a turn at the log. A stopped process can use this up, and so can busy
+// neighbors, since turns aren't given in order.
 const save_patience = 10s
 
 // A turn at the log didn't come in time, or met a disk error.

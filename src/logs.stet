@@ -295,7 +295,7 @@ fn CoreLog.first_in_the_way(self, entry: Entry, removed: [Entry]) -> Entry? {
 }
 
 // A change that doesn't fit may be left partly made.
-pub fn CoreLog.make(edit self, change: Change) {
+pub fn CoreLog.change_entries(edit self, change: Change) {
   claim if change.fits(old self) { succeeds }
   claim if succeeds { change.turns(old self, self) }
 
@@ -336,6 +336,6 @@ pub fn CoreLog.after(self, change: Change) -> CoreLog {
   claim if succeeds { change.turns(self, result) }
 
   var log = copy self
-  log.make(change)
+  log.change_entries(change)
   log
 }

@@ -18,11 +18,12 @@ import ./roster { Blocked, NoSeat, PersonName, Seat }
 import ./sessions { Session }
 import ./territory
 
-// Every edit goes through the method that locks its depths and reads the log again.
-claim never uses Draft.apply except [Session.make]
+// Every edit goes through the method that locks its depths, and takes in the log again if it has
+// changed.
+claim never uses Draft.apply except [Session.try_edit]
 
 // And every edit is made inside the function that lists those that are left.
-claim never uses Session.make except [prompt.converse]
+claim never uses Session.try_edit except [prompt.converse]
 
 // Nobody waits for depths. After a refusal no lock is tried until another line has been read, or
 // a rename has found that it no longer needs those depths. The only sleeps are for a turn at

@@ -119,7 +119,7 @@ fn sides(cells: [Cell], at: Int) -> (Run?, Run?) {
 }
 
 // Returns false, and changes nothing, if the edit should be refused.
-fn Model.make(edit self, who: Int, action: Edit) -> Bool {
+fn Model.try_edit(edit self, who: Int, action: Edit) -> Bool {
   plan = @plan(who, action) else return false
   var cells = copy @live, needed = List<Int>()
   for run in plan.out { paint(edit cells, plan.kind, run, none) }
@@ -303,7 +303,8 @@ test "sessions agree with a model that has a cell for each centimeter" (seed: u6
         }
         else => {
           action = any_edit(edit rng, session.held())
-          expect did_work(() => session.make(action, line_for(action))) == model.make(who, action)
+          expect did_work(() => session.try_edit(action, line_for(action)))
+            == model.try_edit(who, action)
         }
       }
 
@@ -352,7 +353,7 @@ fn end_and_replay(hole: Hole, take session: Session) {
   var next = Session.open(hole, "somebody", held)
   for line in lines {
     some(:change(action)) = requests.parse(line) else panic("that isn't an edit")
-    next.make(action, line)
+    next.try_edit(action, line)
   }
 
   expect next.draft.log == wanted and next.held() == held

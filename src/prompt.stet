@@ -121,7 +121,7 @@ fn answer(edit session: Session, line: [u8]) -> Bool {
   // A line that isn't refused has been carried out, and "saved" is never said before it's true.
   claim if succeeds and requests.parse(line) returns some(request) {
     match request {
-      :change(action) => any Session.make(_, made, listed) returned _ {
+      :change(action) => any Session.try_edit(_, made, listed) returned _ {
         made == action and listed == logs.single_spaced(line)
       }
       :widen(more) => Session.widen(_, more) returned _
@@ -145,7 +145,7 @@ fn answer(edit session: Session, line: [u8]) -> Bool {
   request = requests.parse(line) else return false
   held = session.held()
   match request {
-    :change(action) => session.make(action, logs.single_spaced(line))
+    :change(action) => session.try_edit(action, logs.single_spaced(line))
     :widen(more) => session.widen(more)
     :narrow(kept) => session.narrow(kept)
     :show => {

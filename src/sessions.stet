@@ -134,7 +134,7 @@ pub fn Session.cards(self) -> List<Card> {
 }
 
 // Makes the edit that `line` asks for, and widens the claim first if it has to.
-pub fn Session.make(edit self, action: Edit, line: Str) {
+pub fn Session.try_edit(edit self, action: Edit, line: Str) {
   // It never sleeps or spins to try a lock again.
   claim never uses Timer
   claim before depth_locks.lock_bytes(_, _) { depth_locks.lock_bytes never failed }
@@ -173,7 +173,7 @@ pub fn Session.make(edit self, action: Edit, line: Str) {
   held = @lock.held
   if not action.touches(held) { fail Refusal.out_of_reach(held) }
 
-  @widen_to_make(action, line) catch e {
+  @widen_and_record(action, line) catch e {
     @shrink_to(held)
     fail e
   }
@@ -181,7 +181,7 @@ pub fn Session.make(edit self, action: Edit, line: Str) {
 
 // Others may change the depths that an edit needs until they're locked. So after each widening the
 // log is read again, and the edit is worked out afresh.
-fn Session.widen_to_make(edit self, action: Edit, line: Str) {
+fn Session.widen_and_record(edit self, action: Edit, line: Str) {
   claim @lock.held.covers(old @lock.held)
   claim if fails { @draft.stays_within(old @lock.held) }
   claim if fails { keeps_edits(old @draft, @draft) }
@@ -204,10 +204,11 @@ fn Session.widen_to_make(edit self, action: Edit, line: Str) {
 
   @post(@lock.held)
   prove keeps_lines(old self, self)
-  @accept(action, line)
+  @record(action, line)
 }
 
-fn Session.accept(edit self, action: Edit, line: Str) {
+// Puts an edit that can no longer be refused in the draft, and its line in the list.
+fn Session.record(edit self, action: Edit, line: Str) {
   proved require @draft.is_ready_for(action, @lock.held)
 
   claim succeeds
