@@ -1,4 +1,4 @@
-import ./examples { described, log_of, rock, sample, stretch }
+import ./builders { described, log_of, rock, sample, stretch }
 
 fn hole() -> CoreLog {
   log_of([rock(0, 10, "sand"), rock(10, 20, "shale"), rock(30, 40, "sand"), sample(5, 15, "S1")])

@@ -1,6 +1,6 @@
 import system { FakeDisk }
+import ./builders { stretch }
 import ./depths { Depth, Meters, deepest }
-import ./examples { stretch }
 
 fn disk_with_lock_file() -> FakeDisk {
   var disk = FakeDisk.new()

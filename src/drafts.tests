@@ -1,4 +1,4 @@
-import ./examples { described, log_of, rock, sample, stretch }
+import ./builders { described, log_of, rock, sample, stretch }
 
 const sand = rock(0, 10, "sand")
 const shale = rock(10, 20, "shale")

@@ -1,5 +1,5 @@
+import ./builders { described, log_of, rock, sample }
 import ./depths { deepest }
-import ./examples { described, log_of, rock, sample }
 import ./logs { Label }
 
 test "a log is written one entry to a line" {

@@ -1,4 +1,4 @@
-import ./examples { described, log_of, rock, sample }
+import ./builders { described, log_of, rock, sample }
 
 test "entries are kept in order, whatever order they come in" {
   log = log_of([sample(4, 6, "S1"), rock(5, 9, "shale"), rock(0, 5, "sand")])

@@ -1,4 +1,4 @@
-import ./examples { rock, sample }
+import ./builders { rock, sample }
 
 test "each edit is read" {
   expect parse("add 0 4.5  banded  iron ") == :change(:add(rock(0, 4.5, "banded iron")))
@@ -9,7 +9,7 @@ test "each edit is read" {
   expect parse("move 3 2") == :change(:move(3, 2))
   expect parse("remove 3") == :change(:remove(:rock, 3))
   expect parse("sample 1 2 S1") == :change(:add(sample(1, 2, "S1")))
-  expect parse("resample 1 2 3") == :change(:resample(1, examples.stretch(2, 3)))
+  expect parse("resample 1 2 3") == :change(:resample(1, builders.stretch(2, 3)))
   expect parse("unsample 1") == :change(:remove(:sample, 1))
   expect parse("describe 3 colour  red  #2 ") == :change(:describe(:rock, 3, "colour", "red #2"))
   expect parse("describe 3 colour ") == :change(:describe(:rock, 3, "colour", none))

@@ -1,7 +1,7 @@
 import sim
 import system { FakeDisk }
 import server/scenarios { run_command, set_disk_fault, write_file }
-import ./examples { stretch }
+import ./builders { stretch }
 import ./scenes { ask, claims, start_session, with_hole }
 import ./sessions { Session }
 

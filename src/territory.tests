@@ -1,5 +1,5 @@
+import ./builders { log_of, rock, sample, stretch }
 import ./edits { Edit }
-import ./examples { log_of, rock, sample, stretch }
 
 // What the edit needs of a session that starts with `held`.
 fn needs(action: Edit, held: Stretch) -> Stretch {
