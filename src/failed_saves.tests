@@ -3,7 +3,7 @@ import io
 import sim
 import server/scenarios { main_host, read_file, run_command, set_disk_fault, write_file }
 import ./holes { TurnFailed }
-import ./scenes { ask, first_log, saved, start_session, with_hole }
+import ./scenes { ask, first_log, pause_at_each_operation, saved, start_session, with_hole }
 
 const warning = "may have been saved, so look at the log before typing them again"
 const dropped = "corelog: the unsaved edits were dropped\n"
@@ -70,12 +70,9 @@ test "nor is one when a signal comes at any point of a failing save" with scenar
     ann = start_session("0 20")
     expect ask(ann, "remove 5") == ""
     set_disk_fault(:error_after(1), optional: true)
-    operation = each(1..=50)
-    (_, signaled) =
-      sim.pause_at_file_operation(operation, 10ms, () => ask(ann, "save"), _ => ann.signal(:term))
+    (_, signaled) = pause_at_each_operation(10ms, () => ask(ann, "save"), () => ann.signal(:term))
     set_disk_fault(:ok)
 
-    if operation == 50 { expect signaled is none }  // So no operation was left out.
     if signaled is not none {
       expect ann.exit_code() == 143
       expect_true_ending(ann.stderr())

@@ -6,7 +6,7 @@ import server/scenarios {
   check_all_or_nothing, check_concurrent, power_loss, read_file, remove_file, run_command,
   set_disk_fault,
 }
-import ./scenes { ask, claims, first_log, saved, start_session, with_hole }
+import ./scenes { ask, claims, first_log, pause_at_each_operation, saved, start_session, with_hole }
 
 table Script    | command: Str   | input: Str {
   split_sand    | "edit h 0 10"  | "split 4\nsave\n"
@@ -19,16 +19,10 @@ table Script    | command: Str   | input: Str {
 test "two inits at once on a new hole both succeed" with scenarios {
   with_hole(() => {
     // The pause is shorter than the 10 s that anybody waits for a turn at the log.
-    operation = each(1..=50)
-    (first, second) = sim.pause_at_file_operation(
-      operation,
-      5s,
-      () => run_command("init new"),
-      _ => run_command("init new"),
-    )
+    (first, second) =
+      pause_at_each_operation(5s, () => run_command("init new"), () => run_command("init new"))
     expect first.exit_code == 0 and run_command("edit new 0 10").exit_code == 0
     if second is some(result) { expect result.exit_code == 0 }
-    if operation == 50 { expect second is none }  // So no operation was left out.
   })
 }
 
@@ -88,12 +82,10 @@ test "adding fields is all or nothing, whatever fails" with scenarios {
 
 test "adding a field waits its turn behind a stopped save, but not for long" with scenarios {
   with_hole(() => {
-    operation = each(1..=80)
-    (ann, added) = sim.pause_at_file_operation(
-      operation,
+    (ann, added) = pause_at_each_operation(
       1h,
       () => run_command("edit h 0 10", input: "split 4\nsave\n"),
-      _ => {
+      () => {
         began = Clock.monotonic()
         result = run_command("fields h colour")
         expect Clock.monotonic() - began < 11s
@@ -107,8 +99,6 @@ test "adding a field waits its turn behind a stopped save, but not for long" wit
       expect result.exit_code == 0 or is_refused
       expect run_command("fields h").stdout == if is_refused { "no fields\n" } else { "colour\n" }
     }
-
-    if operation == 80 { expect added is none }  // So no operation was left out.
   })
 }
 
@@ -178,12 +168,10 @@ test "a save that's tried again is durable, even if it finds nothing left to wri
 
 test "a session that's stopped at any point never keeps another waiting for long" with scenarios {
   with_hole(() => {
-    operation = each(1..=80)
-    (ann, bob) = sim.pause_at_file_operation(
-      operation,
+    (ann, bob) = pause_at_each_operation(
       1h,
       () => run_command("edit h 0 10", input: "move 10 12\nsave\n"),
-      _ => {
+      () => {
         began = Clock.monotonic()
         result = run_command("edit h 40 50", input: "split 45\nsave\n")
         expect Clock.monotonic() - began < 11s
@@ -197,8 +185,6 @@ test "a session that's stopped at any point never keeps another waiting for long
       expect result.exit_code == 0 or is_refused
       expect saved().size == if is_refused { 4 } else { 5 }
     }
-
-    if operation == 80 { expect bob is none }  // So no operation was left out.
   })
 }
 
@@ -275,12 +261,10 @@ test "nor can somebody claim its depths in the new lock file partway through its
     expect ask(ann, "save") == "corelog: \"h/depths.lock\": no such file or folder"
     expect run_command("init h").exit_code == 0
 
-    operation = each(1..=50)
-    (_, seen) = sim.pause_at_file_operation(
-      operation,
+    (_, seen) = pause_at_each_operation(
       1m,
       () => ask(ann, "save"),
-      _ => {
+      () => {
         bob = scenarios.start_command("edit h 0 10")
         scenarios.wait(1s)
         (bob.exit_code(), read_file("h/log.csv"))
@@ -294,8 +278,6 @@ test "nor can somebody claim its depths in the new lock file partway through its
     } else {
       expect saved().size == 5
     }
-
-    if operation == 50 { expect seen is none }  // So no operation was left out.
   })
 }
 

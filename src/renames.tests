@@ -4,7 +4,7 @@ import server/scenarios {
   CommandResult, check_all_or_nothing, check_concurrent, read_file, remove_file, run_command,
   start_command, write_file,
 }
-import ./scenes { ask, first_log, saved, start_session, with_hole }
+import ./scenes { ask, first_log, pause_at_each_operation, saved, start_session, with_hole }
 
 // Expects a refusal that says `message`, prints nothing and leaves the log alone.
 fn expect_refusal(command: Str, exit_code: u8, message: Str) {
@@ -206,12 +206,10 @@ test "a rename never changes rock under a session that began while it ran" with 
       ("25 35", "sample 29 35 S1\nsave\nnarrow 30 35"),
     )
 
-    operation = each(1..=50)
-    (renamed, seen) = sim.pause_at_file_operation(
-      operation,
+    (renamed, seen) = pause_at_each_operation(
       1h,
       () => run_command("rename h basalt dolerite"),
-      _ => {
+      () => {
         bob = start_command("edit h {depths}")
         bob.type_text("{lines}\n")
         scenarios.wait(11s)
@@ -225,19 +223,16 @@ test "a rename never changes rock under a session that began while it ran" with 
     } else {
       expect renamed.exit_code == 0 and saved()[2] == "rock 20.00 30.00 dolerite"
     }
-
-    if operation == 50 { expect seen is none }  // So no operation was left out.
   })
 }
 
 test "nor under one in a lock file that was replaced before its turn" with scenarios {
   with_hole(() => {
     // Ann's save is stopped during its turn, or else the rename has no wait.
-    (_, seen) = sim.pause_at_file_operation(
-      each(1..=80),
+    (_, seen) = pause_at_each_operation(
       1h,
       () => run_command("edit h 0 10", input: "split 4\nsave\n"),
-      _ => {
+      () => {
         rename = start_command("rename h basalt dolerite")
         scenarios.wait(1s)
         if rename.exit_code() is not none { return none }
@@ -257,12 +252,10 @@ test "nor under one in a lock file that was replaced before its turn" with scena
 
 test "a rename waits its turn behind a stopped save, but not for long" with scenarios {
   with_hole(() => {
-    operation = each(1..=80)
-    (ann, renamed) = sim.pause_at_file_operation(
-      operation,
+    (ann, renamed) = pause_at_each_operation(
       1h,
       () => run_command("edit h 0 10", input: "split 4\nsave\n"),
-      _ => {
+      () => {
         began = Clock.monotonic()
         result = run_command("rename h basalt dolerite")
         expect Clock.monotonic() - began < 11s
@@ -276,52 +269,52 @@ test "a rename waits its turn behind a stopped save, but not for long" with scen
       expect if is_refused { result.stdout == "" } else { result.exit_code == 0 }
       expect saved()[3].ends_with(if is_refused { "basalt" } else { "dolerite" })
     }
-
-    if operation == 80 { expect renamed is none }  // So no operation was left out.
   })
 }
 
-// There are too many intervals of basalt for a lock on each, and clay lies between them.
+// This is too many intervals of basalt for a lock on each.
+const stripe_count = 1001
+
+// There's a meter of clay below each meter of basalt.
 fn striped_log() -> Text {
-  rows =
-    List.filled_by(2002, at => "rock,{at},{at + 1},{if at % 2 == 0 { "basalt" } else { "clay" }}\n")
-  "kind,from,to,label\n{rows.join("")}"
-}
-
-// Renames the basalt, and has a session try for some depths just before one of its file operations.
-fn rename_beside_newcomer(operation: Int, depths: Str) -> CommandResult {
-  (renamed, newcomer) = sim.pause_at_file_operation(
-    operation,
-    1h,
-    () => run_command("rename h basalt dolerite"),
-    _ => {
-      session = start_command("edit h {depths}")
-      scenarios.wait(1s)
-      session
-    },
+  rows = List.filled_by(
+    2 * stripe_count,
+    at => "rock,{at},{at + 1},{if at % 2 == 0 { "basalt" } else { "clay" }}\n",
   )
-
-  expect newcomer is not none
-  renamed
+  "kind,from,to,label\n{rows.join("")}"
 }
 
 test "a large rename isn't refused by a session that begins between its intervals" with scenarios {
   with_hole(() => {
     write_file("h/log.csv", striped_log())
-    expect rename_beside_newcomer(1000, "1 2")
-      == CommandResult { stdout: "renamed 1001 intervals\n" }
+
+    // The rename works down the hole, with a file operation to lock each stripe and another for the
+    // clay above it. So halfway through, it has the first clay but not yet the last.
+    halfway = stripe_count - 1
+    (clay, is_free) = each(("1 2", false), ("1999 2000", true))
+    (renamed, newcomer) = sim.pause_at_file_operation(
+      halfway,
+      1h,
+      () => run_command("rename h basalt dolerite"),
+      _ => {
+        session = start_command("edit h {clay}")
+        scenarios.wait(1s)
+        session
+      },
+    )
+
+    expect newcomer is some(session) and session.stdout().starts_with("holding ") == is_free
+    expect renamed == CommandResult { stdout: "renamed {stripe_count} intervals\n" }
   })
 }
 
 test "nor is any rename refused for an interval that has just become another rock" with scenarios {
   with_hole(() => {
     write_file("h/log.csv", sampled_log)
-    operation = each(1..=60)
-    (renamed, bob) = sim.pause_at_file_operation(
-      operation,
+    (renamed, bob) = pause_at_each_operation(
       1h,
       () => run_command("rename h basalt dolerite"),
-      _ => {
+      () => {
         session = start_command("edit h 0 10")
         session.type_text("relabel 5 clay\nsave\n")
         scenarios.wait(1s)
@@ -333,7 +326,5 @@ test "nor is any rename refused for an interval that has just become another roc
     expect renamed == CommandResult {
       stdout: if is_relabeled { "renamed 1 interval\n" } else { "renamed 2 intervals\n" },
     }
-
-    if operation == 60 { expect bob is none }  // So no operation was left out.
   })
 }

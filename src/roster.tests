@@ -2,7 +2,7 @@ import sim
 import system { FakeDisk }
 import server/scenarios { run_command, set_disk_fault, write_file }
 import ./builders { stretch }
-import ./scenes { ask, claims, start_session, with_hole }
+import ./scenes { ask, claims, pause_at_each_operation, start_session, with_hole }
 import ./sessions { Session }
 
 test "who follows each claim as it widens, narrows and ends" with scenarios {
@@ -49,16 +49,10 @@ test "a dead session's card never shows while its seat is being taken again" wit
     ann = start_session("0 10 --as ann")
     ann.signal(:kill)
     _ = ann.wait_for_exit(1s)
-    operation = each(1..=40)
-    (_, seen) = sim.pause_at_file_operation(
-      operation,
-      1m,
-      () => run_command("edit h 20 30 --as bob"),
-      _ => claims(),
-    )
+    (_, seen) =
+      pause_at_each_operation(1m, () => run_command("edit h 20 30 --as bob"), () => claims())
 
     if seen is some(listed) { expect listed == [] or listed == ["20.00 30.00 bob"] }
-    if operation == 40 { expect seen is none }  // So no operation was left out.
   })
 }
 

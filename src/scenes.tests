@@ -1,4 +1,5 @@
 // Helpers for tests that run the real main on a simulated machine.
+import sim
 import server/scenarios { CommandResult, HostProcess, becomes_true, run_command, start_command }
 import ./main as program
 
@@ -47,4 +48,21 @@ pub fn claims() -> List<Text> {
   expect listed.exit_code == 0
   if listed.stdout == "nothing is claimed\n" { return [] }
   listed.stdout.lines().map(line => line.cut_text("process").0.words().list().join(" "))
+}
+
+// This is more than any command that's paused makes.
+const operation_limit = 80
+
+// Has the test run once for each file operation of `first`. The machine's processes are paused just
+// before that one, for `timeout` at most, while `meanwhile` runs. Returns both results. The second
+// is none in the last runs, where `first` ends without a pause.
+pub fn pause_at_each_operation<A, B>(
+  timeout: Duration,
+  first: concurrent fn() -> A,
+  meanwhile: concurrent fn() -> B,
+) -> (A, B?) {
+  operation = each(1..=operation_limit)
+  results = sim.pause_at_file_operation(operation, timeout, first, _ => meanwhile())
+  if operation == operation_limit { expect results.1 is none }  // So no operation was left out.
+  results
 }

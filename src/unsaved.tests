@@ -5,7 +5,7 @@ import server/scenarios {
   CommandResult, power_loss, read_file, remove_file, run_command, set_disk_fault, start_command,
   write_file,
 }
-import ./scenes { ask, first_log, saved, start_session, with_hole }
+import ./scenes { ask, first_log, pause_at_each_operation, saved, start_session, with_hole }
 
 const dropped = "corelog: the unsaved edits were dropped\n"
 
@@ -228,16 +228,10 @@ test "whenever a signal comes, each edit that was made is either saved or listed
   with_hole(() => {
     ann = start_session("0 10")
     expect ask(ann, "split 4") == ""
-    operation = each(1..=80)
-    (_, signaled) = sim.pause_at_file_operation(
-      operation,
-      10ms,
-      () => ask(ann, "move 10 12\nsave"),
-      _ => ann.signal(:term),
-    )
+    (_, signaled) =
+      pause_at_each_operation(10ms, () => ask(ann, "move 10 12\nsave"), () => ann.signal(:term))
 
     if signaled is not none { expect ann.exit_code() == 143 }
-    if operation == 80 { expect signaled is none }  // So no operation was left out.
     if read_file("h/log.csv") == first_log {
       expect ann.stderr() == "{dropped}split 4\n"
         or ann.stderr() == "{dropped}split 4\nmove 10 12\n"
@@ -250,12 +244,10 @@ test "whenever a signal comes, each edit that was made is either saved or listed
 
 test "a signal doesn't wait for a save's turn" with scenarios {
   with_hole(() => {
-    operation = each(1..=80)
-    (_, tried) = sim.pause_at_file_operation(
-      operation,
+    (_, tried) = pause_at_each_operation(
       1h,
       () => run_command("edit h 40 50", input: "split 45\nsave\n"),
-      _ => {
+      () => {
         ann = start_session("0 10")
         said = ask(ann, "split 4\nsave")
         ann.signal(:int)
@@ -263,8 +255,6 @@ test "a signal doesn't wait for a save's turn" with scenarios {
         expect ann.stderr() == if said == "saved" { "" } else { "{dropped}split 4\n" }
       },
     )
-
-    if operation == 80 { expect tried is none }  // So no operation was left out.
   })
 }
 
