@@ -80,28 +80,6 @@ test "adding fields is all or nothing, whatever fails" with scenarios {
   with_hole(() => check_all_or_nothing("fields h colour note", reads: ["show h", "fields h"]))
 }
 
-test "adding a field waits its turn behind a stopped save, but not for long" with scenarios {
-  with_hole(() => {
-    (ann, added) = pause_at_each_operation(
-      1h,
-      () => run_command("edit h 0 10", input: "split 4\nsave\n"),
-      () => {
-        began = Clock.monotonic()
-        result = run_command("fields h colour")
-        expect Clock.monotonic() - began < 11s
-        result
-      },
-    )
-
-    expect ann.exit_code == 0 and saved().size == 5
-    if added is some(result) {
-      is_refused = result.exit_code == 3 and result.stderr.contains("another save has been stuck")
-      expect result.exit_code == 0 or is_refused
-      expect run_command("fields h").stdout == if is_refused { "no fields\n" } else { "colour\n" }
-    }
-  })
-}
-
 test "whatever fails, each save that was confirmed is kept" with scenarios {
   with_hole(() => {
     scripts = [("0 10", "5"), ("10 20", "15"), ("20 30", "25")]
@@ -166,25 +144,42 @@ test "a save that's tried again is durable, even if it finds nothing left to wri
   })
 }
 
-test "a session that's stopped at any point never keeps another waiting for long" with scenarios {
+// The commands that take a turn at the log.
+table Writer | command: Str               | input: Str {
+  save       | "edit h 40 50"             | "split 45\nsave\n"
+  fields     | "fields h colour"          | ""
+  rename     | "rename h basalt dolerite" | ""
+}
+
+test "a save, a new field or a rename waits its turn behind a stopped save, but not for long"
+    with scenarios {
   with_hole(() => {
-    (ann, bob) = pause_at_each_operation(
+    writer = each(Writer.all)
+    (line, count) = each(("split 4", 5), ("move 10 12", 4))
+    (ann, waited) = pause_at_each_operation(
       1h,
-      () => run_command("edit h 0 10", input: "move 10 12\nsave\n"),
+      () => run_command("edit h 0 10", input: "{line}\nsave\n"),
       () => {
         began = Clock.monotonic()
-        result = run_command("edit h 40 50", input: "split 45\nsave\n")
+        result = run_command(writer.command, input: writer.input)
         expect Clock.monotonic() - began < 11s
         result
       },
     )
 
     expect ann.exit_code == 0
-    if bob is some(result) {
-      is_refused = result.exit_code == 3 and result.stderr.contains("another save has been stuck")
-      expect result.exit_code == 0 or is_refused
-      expect saved().size == if is_refused { 4 } else { 5 }
+    if waited is some(result) and result.exit_code != 0 {
+      expect result.exit_code == 3 and result.stderr.contains("another save has been stuck")
+      expect result.stdout == if writer is :save { "holding 40.00-50.00\n" } else { "" }
     }
+
+    // The log has ann's edit, and has the other change just if that wasn't refused.
+    finished: Writer? = if waited?.exit_code == 0 { writer } else { none }
+    lines = saved()
+    expect lines.size == if finished == :save { count + 1 } else { count }
+    expect lines.has("rock 20.00 30.00 {if finished == :rename { "dolerite" } else { "basalt" }}")
+    expect run_command("fields h").stdout
+      == if finished == :fields { "colour\n" } else { "no fields\n" }
   })
 }
 

@@ -250,28 +250,6 @@ test "nor under one in a lock file that was replaced before its turn" with scena
   })
 }
 
-test "a rename waits its turn behind a stopped save, but not for long" with scenarios {
-  with_hole(() => {
-    (ann, renamed) = pause_at_each_operation(
-      1h,
-      () => run_command("edit h 0 10", input: "split 4\nsave\n"),
-      () => {
-        began = Clock.monotonic()
-        result = run_command("rename h basalt dolerite")
-        expect Clock.monotonic() - began < 11s
-        result
-      },
-    )
-
-    expect ann.exit_code == 0 and saved().size == 5
-    if renamed is some(result) {
-      is_refused = result.exit_code == 3 and result.stderr.contains("another save has been stuck")
-      expect if is_refused { result.stdout == "" } else { result.exit_code == 0 }
-      expect saved()[3].ends_with(if is_refused { "basalt" } else { "dolerite" })
-    }
-  })
-}
-
 // This is too many intervals of basalt for a lock on each.
 const stripe_count = 1001
 
