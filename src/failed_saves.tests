@@ -1,12 +1,15 @@
-// What's said of a save that fails, with the real main on a simulated machine.
+// What a session says and keeps when a save fails, with the real main on a simulated machine.
 import io
 import sim
-import server/scenarios { main_host, read_file, run_command, set_disk_fault, write_file }
+import server/scenarios {
+  main_host, power_loss, read_file, remove_file, run_command, set_disk_fault, write_file,
+}
 import ./holes { TurnFailed }
-import ./scenes { ask, first_log, pause_at_each_operation, saved, start_session, with_hole }
+import ./scenes {
+  ask, dropped, first_log, pause_at_each_operation, saved, start_session, with_hole,
+}
 
 const warning = "may have been saved, so look at the log before typing them again"
-const dropped = "corelog: the unsaved edits were dropped\n"
 const warned_and_dropped = "corelog: a save failed, but some of these edits {warning}\n{dropped}"
 
 test "edits that a failed save put in the log aren't just called dropped" with scenarios {
@@ -125,4 +128,116 @@ test "a busy save only says that nothing was saved if that's certain" {
 
   in_doubt = TurnFailed { ..busy, may_be_saved: true }
   expect in_doubt.is_busy() and "{in_doubt}" == "{busy.cause}; the edits {warning}"
+}
+
+test "after a full disk, the edits can still be saved" with scenarios {
+  with_hole(() => {
+    ann = start_session("0 10")
+    expect ask(ann, "split 4") == ""
+    set_disk_fault(:full)
+    expect ask(ann, "save").starts_with("corelog: \"h/log.csv\"")
+    expect read_file("h/log.csv") == first_log
+
+    set_disk_fault(:ok)
+    expect ask(ann, "save") == "saved"
+    expect saved().size == 5
+  })
+}
+
+test "after a save fails at any sync, the session can go on and lose nothing" with scenarios {
+  with_hole(() => {
+    ann = start_session("0 10")
+    expect ask(ann, "split 4") == ""
+    good_syncs = each(0..=2)
+    set_disk_fault(:error_after(good_syncs), optional: good_syncs == 2)
+    expect (ask(ann, "save") == "saved") == (good_syncs == 2)  // So no sync was left out.
+
+    // The second sync comes after the rename, so the file has the split though the save failed.
+    set_disk_fault(:ok)
+    expect saved().size == if good_syncs == 0 { 4 } else { 5 }
+    expect run_command("edit h 10 20", input: "relabel 15 mud\nsave\n").exit_code == 0
+    expect ask(ann, "relabel 2 grit\nsave") == "saved"
+
+    power_loss()
+    expect saved()[..3] == ["rock 0.00 4.00 grit", "rock 4.00 10.00 sand", "rock 10.00 20.00 mud"]
+  })
+}
+
+test "a save that's tried again is durable, even if it finds nothing left to write" with scenarios {
+  with_hole(() => {
+    ann = start_session("0 10")
+    expect ask(ann, "split 4") == ""
+    set_disk_fault(:error_after(1))
+    expect ask(ann, "save") != "saved" and saved().size == 5
+    set_disk_fault(:ok)
+    expect ask(ann, "save") == "saved"
+
+    power_loss()
+    expect saved().size == 5
+  })
+}
+
+test "a save doesn't start a new log if the old one has gone" with scenarios {
+  with_hole(() => {
+    ann = start_session("0 10")
+    expect ask(ann, "split 4") == ""
+    remove_file("h/log.csv")
+    expect ask(ann, "save") == "corelog: \"h/log.csv\": no such file or folder"
+    expect read_file("h/log.csv") is none
+  })
+}
+
+test "it starts again when a failed save turns out to be in the log" with scenarios {
+  with_hole(() => {
+    ann = start_session("0 10")
+    expect ask(ann, "split 4") == ""
+    set_disk_fault(:error_after(1))
+    expect ask(ann, "save") != "saved" and saved().size == 5
+    set_disk_fault(:ok)
+    expect ask(ann, "unsaved") == "split 4"
+
+    (line, listed) = each(
+      ("split 2", "split 2"),
+      ("join 4", "join 4"),
+      ("split 0", "nothing is unsaved"),
+      ("chart", "nothing is unsaved"),
+    )
+
+    _ = ask(ann, line)
+    expect ask(ann, "unsaved") == listed
+  })
+}
+
+type Trouble = conflict | full_disk | damaged_log | missing_log | moved_folder | missing_lock
+
+test "a session that can't save still lists its edits" with scenarios {
+  with_hole(() => {
+    ann = start_session("0 40")
+    expect ask(ann, "relabel 5 grit\nadd 30 34 clay") == ""
+    match each(Trouble.all) {
+      :conflict => write_file("h/log.csv", first_log.replace("sand", "silt"))
+      :full_disk => set_disk_fault(:full)
+      :damaged_log => write_file("h/log.csv", "rubbish")
+      :missing_log => remove_file("h/log.csv")
+      :moved_folder => io.rename("h", "aside")
+      :missing_lock => remove_file("h/depths.lock")
+    }
+
+    expect ask(ann, "save").starts_with("corelog: ")
+    expect ask(ann, "unsaved") == "relabel 5 grit\nadd 30 34 clay"
+  })
+}
+
+test "after a conflict, the lines that are still wanted can be pasted back" with scenarios {
+  with_hole(() => {
+    ann = start_session("0 40")
+    expect ask(ann, "relabel 5 grit\nadd 30 34 clay\nadd 34 40 tuff") == ""
+    write_file("h/log.csv", first_log.replace("sand", "silt"))
+    expect ask(ann, "save").contains("was changed in the saved log")
+
+    wanted = ask(ann, "unsaved").lines()[1..].join("\n")
+    expect ask(ann, "revert\n{wanted}\nsave") == "saved"
+    expect saved()[0] == "rock 0.00 10.00 silt"
+    expect saved()[3..5] == ["rock 30.00 34.00 clay", "rock 34.00 40.00 tuff"]
+  })
 }

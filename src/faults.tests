@@ -97,53 +97,6 @@ test "whatever fails, each save that was confirmed is kept" with scenarios {
   })
 }
 
-test "after a full disk, the edits can still be saved" with scenarios {
-  with_hole(() => {
-    ann = start_session("0 10")
-    expect ask(ann, "split 4") == ""
-    set_disk_fault(:full)
-    expect ask(ann, "save").starts_with("corelog: \"h/log.csv\"")
-    expect read_file("h/log.csv") == first_log
-
-    set_disk_fault(:ok)
-    expect ask(ann, "save") == "saved"
-    expect saved().size == 5
-  })
-}
-
-test "after a save fails at any sync, the session can go on and lose nothing" with scenarios {
-  with_hole(() => {
-    ann = start_session("0 10")
-    expect ask(ann, "split 4") == ""
-    good_syncs = each(0..=2)
-    set_disk_fault(:error_after(good_syncs), optional: good_syncs == 2)
-    expect (ask(ann, "save") == "saved") == (good_syncs == 2)  // So no sync was left out.
-
-    // The second sync comes after the rename, so the file has the split though the save failed.
-    set_disk_fault(:ok)
-    expect saved().size == if good_syncs == 0 { 4 } else { 5 }
-    expect run_command("edit h 10 20", input: "relabel 15 mud\nsave\n").exit_code == 0
-    expect ask(ann, "relabel 2 grit\nsave") == "saved"
-
-    power_loss()
-    expect saved()[..3] == ["rock 0.00 4.00 grit", "rock 4.00 10.00 sand", "rock 10.00 20.00 mud"]
-  })
-}
-
-test "a save that's tried again is durable, even if it finds nothing left to write" with scenarios {
-  with_hole(() => {
-    ann = start_session("0 10")
-    expect ask(ann, "split 4") == ""
-    set_disk_fault(:error_after(1))
-    expect ask(ann, "save") != "saved" and saved().size == 5
-    set_disk_fault(:ok)
-    expect ask(ann, "save") == "saved"
-
-    power_loss()
-    expect saved().size == 5
-  })
-}
-
 // The commands that take a turn at the log.
 table Writer | command: Str               | input: Str {
   save       | "edit h 40 50"             | "split 45\nsave\n"
@@ -180,16 +133,6 @@ test "a save, a new field or a rename waits its turn behind a stopped save, but 
     expect lines.has("rock 20.00 30.00 {if finished == :rename { "dolerite" } else { "basalt" }}")
     expect run_command("fields h").stdout
       == if finished == :fields { "colour\n" } else { "no fields\n" }
-  })
-}
-
-test "a save doesn't start a new log if the old one has gone" with scenarios {
-  with_hole(() => {
-    ann = start_session("0 10")
-    expect ask(ann, "split 4") == ""
-    remove_file("h/log.csv")
-    expect ask(ann, "save") == "corelog: \"h/log.csv\": no such file or folder"
-    expect read_file("h/log.csv") is none
   })
 }
 

@@ -12,6 +12,8 @@ pub const first_log = """
 
   """
 
+pub const dropped = "corelog: the unsaved edits were dropped\n"
+
 // Runs a test on a machine that has the hole h, with `first_log` in it.
 pub fn with_hole(scene: fn()) {
   scenarios.run(program.main, autostart: false, files: [("h/log.csv", first_log)], () => {

@@ -1,13 +1,12 @@
 // The list of unsaved edits, with the real main on a simulated machine.
-import io
 import sim
 import server/scenarios {
   CommandResult, power_loss, read_file, remove_file, run_command, set_disk_fault, start_command,
   write_file,
 }
-import ./scenes { ask, first_log, pause_at_each_operation, saved, start_session, with_hole }
-
-const dropped = "corelog: the unsaved edits were dropped\n"
+import ./scenes {
+  ask, dropped, first_log, pause_at_each_operation, saved, start_session, with_hole,
+}
 
 test "unsaved lists each accepted edit as it was typed, and no other line" with scenarios {
   with_hole(() => {
@@ -51,61 +50,6 @@ test "the list starts again whenever nothing is unsaved" with scenarios {
     _ = ask(ann, each("relabel 5 sand", "split 4\nsave", "split 4\nrevert", "split 4\njoin 4"))
     if each(true, false) { expect ask(ann, "unsaved") == "nothing is unsaved" }
     expect ask(ann, "split 2\nunsaved") == "split 2"
-  })
-}
-
-test "it starts again when a failed save turns out to be in the log" with scenarios {
-  with_hole(() => {
-    ann = start_session("0 10")
-    expect ask(ann, "split 4") == ""
-    set_disk_fault(:error_after(1))
-    expect ask(ann, "save") != "saved" and saved().size == 5
-    set_disk_fault(:ok)
-    expect ask(ann, "unsaved") == "split 4"
-
-    (line, listed) = each(
-      ("split 2", "split 2"),
-      ("join 4", "join 4"),
-      ("split 0", "nothing is unsaved"),
-      ("chart", "nothing is unsaved"),
-    )
-
-    _ = ask(ann, line)
-    expect ask(ann, "unsaved") == listed
-  })
-}
-
-type Trouble = conflict | full_disk | damaged_log | missing_log | moved_folder | missing_lock
-
-test "a session that can't save still lists its edits" with scenarios {
-  with_hole(() => {
-    ann = start_session("0 40")
-    expect ask(ann, "relabel 5 grit\nadd 30 34 clay") == ""
-    match each(Trouble.all) {
-      :conflict => write_file("h/log.csv", first_log.replace("sand", "silt"))
-      :full_disk => set_disk_fault(:full)
-      :damaged_log => write_file("h/log.csv", "rubbish")
-      :missing_log => remove_file("h/log.csv")
-      :moved_folder => io.rename("h", "aside")
-      :missing_lock => remove_file("h/depths.lock")
-    }
-
-    expect ask(ann, "save").starts_with("corelog: ")
-    expect ask(ann, "unsaved") == "relabel 5 grit\nadd 30 34 clay"
-  })
-}
-
-test "after a conflict, the lines that are still wanted can be pasted back" with scenarios {
-  with_hole(() => {
-    ann = start_session("0 40")
-    expect ask(ann, "relabel 5 grit\nadd 30 34 clay\nadd 34 40 tuff") == ""
-    write_file("h/log.csv", first_log.replace("sand", "silt"))
-    expect ask(ann, "save").contains("was changed in the saved log")
-
-    wanted = ask(ann, "unsaved").lines()[1..].join("\n")
-    expect ask(ann, "revert\n{wanted}\nsave") == "saved"
-    expect saved()[0] == "rock 0.00 10.00 silt"
-    expect saved()[3..5] == ["rock 30.00 34.00 clay", "rock 34.00 40.00 tuff"]
   })
 }
 
