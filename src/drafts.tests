@@ -51,7 +51,7 @@ test "an interval that was changed or removed by hand isn't overwritten" {
   expect ann.merged_into(by_hand) fails Conflict { entry: rock(0, 10, "sand"), column: none }
 }
 
-test "nor is one that was added by hand" {
+test "an interval that was added by hand isn't overwritten" {
   ann = draft_with(:add(rock(20, 30, "basalt")), stretch(20, 30))
   expect ann.merged_into(log_of([sand, shale, rock(29, 31, "tuff")])) fails Conflict {
     entry: rock(29, 31, "tuff"),

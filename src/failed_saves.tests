@@ -68,7 +68,8 @@ test "whichever call of a save fails, no edit in the log is dropped without a wa
   })
 }
 
-test "nor is one when a signal comes at any point of a failing save" with scenarios {
+test "whenever a signal comes in a failing save, no edit in the log is dropped without a warning"
+    with scenarios {
   with_hole(() => {
     ann = start_session("0 20")
     expect ask(ann, "remove 5") == ""
@@ -187,7 +188,7 @@ test "a save doesn't start a new log if the old one has gone" with scenarios {
   })
 }
 
-test "it starts again when a failed save turns out to be in the log" with scenarios {
+test "the list of edits starts again when a failed save turns out to be in the log" with scenarios {
   with_hole(() => {
     ann = start_session("0 10")
     expect ask(ann, "split 4") == ""

@@ -154,7 +154,8 @@ test "a session whose lock file is replaced can save, but not edit or undo" with
   })
 }
 
-test "nor can it save into a sample, or move a contact, that was logged meanwhile" with scenarios {
+test "a session whose lock file is replaced can't save into a new sample, or move a new contact"
+    with scenarios {
   with_hole(() => {
     (mine, theirs, entry) = each(
       ("relabel 25 tuff", "sample 29 31 S1", "sample 29.00-31.00 S1"),
@@ -173,7 +174,8 @@ test "nor can it save into a sample, or move a contact, that was logged meanwhil
   })
 }
 
-test "nor can it save into depths that somebody holds in the new lock file" with scenarios {
+test "a session whose lock file is replaced can't save into depths that are held in the new one"
+    with scenarios {
   with_hole(() => {
     ann = start_session("0 20 --as ann")
     expect ask(ann, "move 10 12") == ""
@@ -190,7 +192,7 @@ test "nor can it save into depths that somebody holds in the new lock file" with
   })
 }
 
-test "nor can somebody claim its depths in the new lock file partway through its save"
+test "a session whose lock file is replaced holds its depths in the new one all through its save"
     with scenarios {
   with_hole(() => {
     ann = start_session("0 10")
@@ -219,7 +221,8 @@ test "nor can somebody claim its depths in the new lock file partway through its
   })
 }
 
-test "nor can it put its card over that of the session that has its seat now" with scenarios {
+test "a session whose lock file is replaced can't put its card over its seat's new owner's"
+    with scenarios {
   with_hole(() => {
     ann = start_session("0 20 --as ann")
     remove_file("h/depths.lock")

@@ -226,7 +226,8 @@ test "a rename never changes rock under a session that began while it ran" with 
   })
 }
 
-test "nor under one in a lock file that was replaced before its turn" with scenarios {
+test "a rename never changes rock under a session in a lock file that's new since it began"
+    with scenarios {
   with_hole(() => {
     // Ann's save is stopped during its turn, or else the rename has no wait.
     (_, seen) = pause_at_each_operation(
@@ -286,7 +287,7 @@ test "a large rename isn't refused by a session that begins between its interval
   })
 }
 
-test "nor is any rename refused for an interval that has just become another rock" with scenarios {
+test "a rename isn't refused for an interval that has just become another rock" with scenarios {
   with_hole(() => {
     write_file("h/log.csv", sampled_log)
     (renamed, bob) = pause_at_each_operation(

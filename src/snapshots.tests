@@ -29,7 +29,7 @@ fn stop_disk_clock(changed: FileTime) {
   FileInfo.stat_of.answer_next(:ok(Metadata { ..real, changed }))
 }
 
-test "so is one that leaves the stamp alone, in the disk's tick or after a pause" {
+test "a change that leaves the stamp alone is noticed, in the disk's tick or after a pause" {
   (nanos, before, after) = each((1, 9ms, 0ms), (0, 1.9s, 0ms), (1, 1h, 11ms))
   changed = FileTime.from_seconds(1, nanos)
   overwrite("sand")

@@ -211,7 +211,8 @@ test "another entry's value merges, even on a sample or a neighbor that the edit
   })
 }
 
-test "but a new tag or rock name there is still a conflict" with scenarios {
+test "a new label by hand on a sample or a neighbor that the edit needed is a conflict"
+    with scenarios {
   with_described_hole(() => {
     ann = start_session("0 40")
     expect ask(ann, "remove 15") == ""
