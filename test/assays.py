@@ -1,18 +1,16 @@
 #!/usr/bin/env python3
 """Times the built program, $PROGRAM, as scripts load a lab's results into a hole."""
-import os
 import resource
-import subprocess
-import tempfile
 
-PROGRAM = os.environ["PROGRAM"]
+from harness import log_text, new_hole, output
+
 FIELDS = [f"E{n}" for n in range(35)]
 
 
-def log_with(samples, value):
+def rows_with(samples, value):
     rows = [f"rock,{n}.00,{n + 1}.00,basalt" + "," * len(FIELDS) for n in range(samples)]
     rows += [f"sample,{n}.00,{n + 1}.00,S{n}" + f",{value}" * len(FIELDS) for n in range(samples)]
-    return "\n".join([",".join(["kind,from,to,label", *FIELDS]), *rows, ""])
+    return rows
 
 
 def processor_seconds():
@@ -22,19 +20,14 @@ def processor_seconds():
 
 def seconds_to_load(samples, had):
     """Puts 1.5 in every field of every sample, in place of `had`."""
-    hole = os.path.basename(tempfile.mkdtemp(dir="."))
-    with open(f"{hole}/log.csv", "w") as log:
-        log.write(log_with(samples, had))
-    subprocess.run([PROGRAM, "init", hole], check=True)
+    hole = f"assays{had}"
+    new_hole(hole, rows_with(samples, had), FIELDS)
     script = "".join(f"annotate {n} {field} 1.5\n" for n in range(samples) for field in FIELDS)
 
     began = processor_seconds()
-    subprocess.run(
-        [PROGRAM, "edit", hole, "0", str(samples)],
-        input=script + "save\n", stdout=subprocess.DEVNULL, text=True, check=True, timeout=60,
-    )
+    output("edit", hole, 0, samples, script=script + "save\n")
     with open(f"{hole}/log.csv") as log:
-        assert log.read() == log_with(samples, "1.5")
+        assert log.read() == log_text(rows_with(samples, "1.5"), FIELDS)
     return processor_seconds() - began
 
 

@@ -2,9 +2,10 @@
 """Puts a named pipe in place of each of a hole's files in turn, and tries every command on it."""
 import os
 import signal
-import subprocess
+from subprocess import PIPE
 
-PROGRAM = os.environ["PROGRAM"]
+from harness import DROPPED, Session, new_hole, run
+
 EDITS = ["split 2", "join 4", "relabel 5 clay", "move 10 11", "remove 5", "add 10 20 tuff"]
 EDITS += ["sample 5 6 S2", "resample 1 1 3", "unsample 1"]
 UNSAVED = "split 4\nsample 1 2 S1\n"
@@ -20,21 +21,11 @@ COMMANDS += [["rename", "granite", "gneiss"]]
 LINES = EDITS + ["widen 0 30", "show", "chart", "who", "unsaved", "help", "save", "revert"]
 
 
-def run(command, hole, *depths, script=""):
-    return subprocess.run(
-        [PROGRAM, command, hole, *depths], input=script, capture_output=True, text=True, timeout=10
-    )
-
-
 def session_with_pipe(hole, file):
-    run("init", hole)
-    run("edit", hole, "0", "70", script="add 0 10 sand\nadd 60 70 granite\nsave\n")
-    session = subprocess.Popen(
-        [PROGRAM, "edit", hole, "0", "21", "--keep-going"],
-        stdin=subprocess.PIPE, stdout=subprocess.PIPE, stderr=subprocess.PIPE, text=True,
-    )
-    print(UNSAVED + "unsaved", file=session.stdin, flush=True)
-    assert "".join(session.stdout.readline() for _ in range(3)) == "holding 0.00-21.00\n" + UNSAVED
+    new_hole(hole, ["rock,0,10,sand", "rock,60,70,granite"])
+    session = Session(hole, 0, 21, stderr=PIPE)
+    session.send(UNSAVED + "unsaved")
+    assert [session.answer(), session.answer()] == UNSAVED.splitlines()
     os.remove(f"{hole}/{file}")
     os.mkfifo(f"{hole}/{file}")
     return session
@@ -45,7 +36,7 @@ for number, (file, (commands, lines)) in enumerate(REFUSED.items()):
     hole = f"pipe{number}"
     session = session_with_pipe(hole, file)
     for command, *depths in COMMANDS:
-        result = run(command, hole, *depths)
+        result = run(command, hole, *depths, timeout=10)
         assert result.returncode == (2 if command in commands else 0), result
         assert (f"{hole}/{file}" in result.stderr) == (command in commands), result
     session.communicate(timeout=10)
@@ -54,7 +45,7 @@ for number, (file, (commands, lines)) in enumerate(REFUSED.items()):
         hole = f"pipe{number}-{at}"
         session = session_with_pipe(hole, file)
         _, said = session.communicate(line + "\n", timeout=10)
-        refusal, _, dropped = said.partition("corelog: the unsaved edits were dropped\n")
+        refusal, _, dropped = said.partition(DROPPED)
         assert bool(refusal) == (line in lines), (file, line, said)
         assert not refusal or dropped == UNSAVED, (file, line, said)
         if refusal and file == "log.csv":

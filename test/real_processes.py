@@ -8,52 +8,19 @@ import subprocess
 import time
 from concurrent.futures import ThreadPoolExecutor
 from itertools import product
+from subprocess import PIPE
 
-PROGRAM = os.environ["PROGRAM"]
-
-
-def run(*arguments, script=""):
-    return subprocess.run(
-        [PROGRAM, *map(str, arguments)], input=script, capture_output=True, text=True, timeout=60
-    )
+from harness import DROPPED, PROGRAM, Session, new_hole, output, run
 
 
-def output(*arguments, script=""):
-    result = run(*arguments, script=script)
-    assert result.returncode == 0, result
-    return result.stdout
-
-
-def new_hole(hole, count):
-    """Makes a hole with `count` intervals of 10 m."""
-    output("init", hole)
-    script = "".join(f"add {10 * n} {10 * n + 10} sand\n" for n in range(count))
-    output("edit", hole, 0, 10 * count, script=script + "save\n")
+def sand(count):
+    """The rows for `count` intervals of 10 m."""
+    return [f"rock,{10 * n},{10 * n + 10},sand" for n in range(count)]
 
 
 def saved(hole):
     rows = [line.split() for line in output("show", hole).splitlines()]
     return [(float(top), float(bottom), label) for _, top, bottom, label in rows]
-
-
-class Session:
-    def __init__(self, hole, top, bottom, name):
-        self.process = subprocess.Popen(
-            [PROGRAM, "edit", hole, str(top), str(bottom), "--as", name, "--keep-going"],
-            stdin=subprocess.PIPE, stdout=subprocess.PIPE, stderr=subprocess.STDOUT,
-            text=True, bufsize=1,
-        )
-        assert self.answer() == f"holding {top:.2f}-{bottom:.2f}"
-
-    def send(self, line):
-        self.process.stdin.write(line + "\n")
-
-    def answer(self):
-        return self.process.stdout.readline().rstrip()
-
-    def kill(self):
-        self.process.kill()
-        self.process.wait()
 
 
 def can_lock(hole, byte):
@@ -66,7 +33,7 @@ def can_lock(hole, byte):
 
 
 def a_centimeter_is_a_byte():
-    new_hole("bytes", 3)
+    new_hole("bytes", sand(3))
     ann = Session("bytes", 10, 20, "ann")
 
     # This opens and closes the lock file again, which would drop a classic POSIX lock.
@@ -79,7 +46,7 @@ def a_centimeter_is_a_byte():
 
 
 def another_programs_lock_is_respected():
-    new_hole("foreign", 2)
+    new_hole("foreign", sand(2))
     with open("foreign/depths.lock", "r+b") as file:
         fcntl.lockf(file, fcntl.LOCK_EX, 1, 1999)
         result = run("edit", "foreign", 0, 10, script="move 10 12\nsave\n")
@@ -87,7 +54,8 @@ def another_programs_lock_is_respected():
 
 
 def a_lock_to_the_end_of_the_file_hangs_nobody_and_names_nobody():
-    new_hole("endless", 2)  # Its session has ended, and left its card.
+    new_hole("endless", sand(2))
+    output("edit", "endless", 0, 20)  # This session ends, and leaves its card.
     with open("endless/depths.lock", "r+b") as file:
         fcntl.lockf(file, fcntl.LOCK_EX, 0, 1500)
         above, inside = run("edit", "endless", 0, 10), run("edit", "endless", 15, 20)
@@ -97,7 +65,7 @@ def a_lock_to_the_end_of_the_file_hangs_nobody_and_names_nobody():
 
 
 def of_two_that_race_for_a_gap_one_wins():
-    output("init", "race")
+    new_hole("race", [])
     for _ in range(50):
         both = [Session("race", 0, 10, "ann"), Session("race", 20, 30, "bob")]
         for session in both:
@@ -111,7 +79,7 @@ def of_two_that_race_for_a_gap_one_wins():
 def a_crowd_loses_nothing():
     """Each of 12 people moves the boundary below their interval, and then relabels it."""
     count = 12
-    new_hole("crowd", count + 1)
+    new_hole("crowd", sand(count + 1))
 
     def work(n):
         for script in (f"move {10 * n + 10} {10 * n + 11}", f"relabel {10 * n + 5} rock{n}"):
@@ -129,25 +97,15 @@ def a_crowd_loses_nothing():
 
 def one_ctrl_d_drops_no_edits():
     for hole, keys, code, count in (("once", b"\x04save\n\x04", 0, 2), ("twice", b"\x04\x04", 1, 1)):
-        new_hole(hole, 1)
+        new_hole(hole, sand(1))
         keyboard, terminal = pty.openpty()
         os.write(keyboard, b"split 4\n" + keys)
         result = subprocess.run([PROGRAM, "edit", hole, "0", "10"], stdin=terminal, capture_output=True)
         assert result.returncode == code and len(saved(hole)) == count, result
 
 
-DROPPED = "corelog: the unsaved edits were dropped\n"
-
-
-def start(hole, stdin, *options):
-    return subprocess.Popen(
-        [PROGRAM, "edit", hole, "0", "10", *options],
-        stdin=stdin, stdout=subprocess.PIPE, stderr=subprocess.PIPE, text=True,
-    )
-
-
 def ctrl_c_lists_the_edits():
-    new_hole("ctrl_c", 1)
+    new_hole("ctrl_c", sand(1))
     pid, keyboard = pty.fork()
     if pid == 0:
         signal.signal(signal.SIGINT, signal.SIG_DFL)
@@ -163,13 +121,13 @@ def ctrl_c_lists_the_edits():
 
 
 def a_signal_stops_a_script_that_never_waits_or_is_never_read():
-    new_hole("busy", 1)
-    for filler, options in product(("# nothing\n", "help\n"), ([], ["--keep-going"])):
+    new_hole("busy", sand(1))
+    for filler, keep_going in product(("# nothing\n", "help\n"), (False, True)):
         with open("script", "w") as script:
             script.write("split 4\nunsaved\n" + filler * 2_000_000 + "save\n")
         with open("script") as script:
-            session = start("busy", script, *options)
-        assert [session.stdout.readline() for _ in range(2)][1] == "split 4\n"
+            session = Session("busy", 0, 10, keep_going=keep_going, stdin=script, stderr=PIPE)
+        assert session.answer() == "split 4"
         time.sleep(0.3)  # The help fills the pipe.
         session.terminate()
         assert session.wait(4) == -signal.SIGTERM
@@ -177,17 +135,16 @@ def a_signal_stops_a_script_that_never_waits_or_is_never_read():
 
 
 def a_closed_output_lists_the_edit_that_it_couldnt_answer():
-    new_hole("closed", 2)
-    session = start("closed", subprocess.PIPE)
-    session.stdout.readline()
+    new_hole("closed", sand(2))
+    session = Session("closed", 0, 10, keep_going=False, stderr=PIPE)
     session.stdout.close()
-    print("move 10 12", file=session.stdin, flush=True)
+    session.send("move 10 12")
     assert session.wait(10) == 2
     assert session.stderr.read().endswith("stopped at line 1\n" + DROPPED + "move 10 12\n")
 
 
 def a_long_list_is_whole_and_can_be_replayed():
-    new_hole("long", 1)
+    new_hole("long", sand(1))
     script = "split 4\n" + "relabel 2 clay\nrelabel 2 sand\n" * 20_000
     label = '"grès"\u00a0\\x1b\u200d\ufeff{' * 500
     script += f"relabel 5 {label}\n"
@@ -197,17 +154,8 @@ def a_long_list_is_whole_and_can_be_replayed():
     assert output("show", "long").endswith(f"4.00  10.00  {label}\n")
 
 
-def a_log_thats_a_named_pipe_is_refused():
-    new_hole("piped", 1)
-    os.remove("piped/log.csv")
-    os.mkfifo("piped/log.csv")
-    for command, *depths in (["init"], ["edit", 0, 10], ["show"], ["chart"]):
-        result = run(command, "piped", *depths)
-        assert result.returncode == 2 and "piped/log.csv" in result.stderr, result
-
-
 def a_change_by_hand_is_noticed_even_if_it_keeps_the_size_and_the_time():
-    new_hole("by_hand", 1)
+    new_hole("by_hand", sand(1))
     ann = Session("by_hand", 0, 10, "ann")
     was = os.stat("by_hand/log.csv")
     for _ in range(5):
@@ -226,11 +174,7 @@ def a_change_by_hand_is_noticed_even_if_it_keeps_the_size_and_the_time():
 
 
 def sessions_that_come_and_go_between_its_intervals_never_refuse_a_large_rename():
-    os.mkdir("stripes")
-    with open("stripes/log.csv", "w") as log:
-        log.write("kind,from,to,label\n")
-        log.writelines(f"rock,{n},{n + 1},{'clay' if n % 2 else 'r0'}\n" for n in range(2002))
-    output("init", "stripes")
+    new_hole("stripes", [f"rock,{n},{n + 1},{'clay' if n % 2 else 'r0'}" for n in range(2002)])
 
     with ThreadPoolExecutor(1) as pool:
         renames = pool.submit(lambda: {output("rename", "stripes", f"r{n}", f"r{n + 1}") for n in range(200)})
@@ -250,6 +194,5 @@ ctrl_c_lists_the_edits()
 a_signal_stops_a_script_that_never_waits_or_is_never_read()
 a_closed_output_lists_the_edit_that_it_couldnt_answer()
 a_long_list_is_whole_and_can_be_replayed()
-a_log_thats_a_named_pipe_is_refused()
 a_change_by_hand_is_noticed_even_if_it_keeps_the_size_and_the_time()
 sessions_that_come_and_go_between_its_intervals_never_refuse_a_large_rename()
