@@ -106,6 +106,7 @@ table Writer | command: Str               | input: Str {
 
 test "a save, a new field or a rename waits its turn behind a stopped save, but not for long"
     with scenarios {
+  set_time_limit(120s)
   with_hole(() => {
     writer = each(Writer.all)
     (line, count) = each(("split 4", 5), ("move 10 12", 4))
